@@ -1,0 +1,27 @@
+# Notes
+
+## Open questions
+SPEC.md leaves these open. Each says what the program does until the owner decides.
+
+- **Who may turn an owl, and whose is it then?** Anybody may turn any owl, and it keeps its owner.
+  So a turn can hand a row's word to somebody other than the player who moved.
+- **Is a word read backward the same word?** Only if it's spelled the same. STOP and POTS on the
+  same four squares each pay once. NOON pays once, whichever end it's read from.
+- **Who is paid when two owls find the same word on the same squares at once?** The owner of the
+  owl that was placed first.
+- **If an owl's longest word is already paid for, does a shorter one pay?** No.
+- **What is a word worth?** A point for each letter. Points are never taken back.
+- **Where do tiles come from?** There's no bag. A player may place any letter, or an owl, on any
+  empty square.
+- **When does a game end?** When the grid is full, when everyone has passed in a row, or when only
+  one player is left.
+
+## Rules that must always hold
+1. An owl reads just the letters in front of it, from the far end toward its beak, and never past a
+   gap, another owl or the edge.
+2. An owl scores only the longest listed word that ends at its beak.
+3. A word never pays twice on the same squares, however the owls turn.
+4. No word is missed, and its points go to the owl's owner, whoever moved.
+5. Nobody moves out of turn, covers a tile or takes over an owl, and a refused move changes nothing.
+6. Nobody else can play from my seat.
+7. A player who goes quiet, drops out or stops reading can't hold up the game for good.
