@@ -1,0 +1,3 @@
+# Which Way the Owl Faces
+
+A TCP server for the word board game in SPEC.md.

@@ -1,0 +1,40 @@
+// Serves Which Way the Owl Faces to players who connect with a line-by-line client.
+import cli
+import io
+import net
+import tasks
+import server/config
+import server/listener
+import ./talk
+import ./words { WordList }
+
+data Options {
+  listen: net.Address,  // where players connect
+  words: cli.File,      // the word list, with one word on each line
+}
+
+Options is cli.Cli { words as "--words" }
+
+fn load_words(file: cli.File) -> WordList {
+  list = words.parse(io.read(file.path()))
+  if list.size() == 0 {
+    fail config.exit_error(2, "the word list has no words made of the letters A to Z")
+  }
+
+  Log.line("read {list.size()} words, and skipped {list.skipped} that tiles can't spell")
+  list
+}
+
+fn main() {
+  options = cli.read<Options>("owls")
+  list = load_words(options.words)
+  has_listened = listener.serve(
+    options.listen.host,
+    options.listen.port,
+    talk.options,
+    port => Console.line("listening on {options.listen.line_with_port(port)}"),
+    connection => talk.handle_connection(edit connection, list),
+    talk.send_goodbye,
+  )
+  if not has_listened { tasks.quit(1) }
+}
