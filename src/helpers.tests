@@ -1,4 +1,5 @@
 import ./grid { Coordinate, Facing, Grid, Side, Square }
+import ./scoring { Ledger }
 import ./words { Letter }
 
 // Reads a square's name, such as "c4".
@@ -25,4 +26,9 @@ pub fn draw(rows: [Str]) -> Grid {
   }
 
   result
+}
+
+// Lists payments as "WORD to OWNER".
+pub fn payments(ledger: Ledger) -> List<Text> {
+  ledger.paid.map(find => "{find.word.utf8_lossy()} to {find.owner}")
 }

@@ -25,3 +25,20 @@ pub fn is_spellable(word: [u8]) -> Bool { word.all(byte => Letter.of(byte) is no
 pub fn WordList.size(self) -> Size { @words.size }
 
 pub fn WordList.has(self, word: [u8]) -> Bool { @words.has(word) }
+
+// Returns the length of the longest listed word that `letters` ends with.
+pub fn WordList.longest_ending(self, letters: [u8]) -> Size? {
+  claim if result is some(size) {
+    1 <= size <= letters.size and @has(letters[letters.size - size..])
+  }
+
+  claim every start in 0..letters.size {
+    if @has(letters[start..]) { result is some(size) and size >= letters.size - start }
+  }
+
+  for start in 0..letters.size {
+    if @has(letters[start..]) { return letters.size - start }
+  }
+
+  none
+}
