@@ -1,0 +1,152 @@
+// One game: whose turn it is, what a move does, and who wins.
+import ./grid { Facing, Grid, Side, Square, Tile }
+import ./scoring { Ledger, is_settled }
+import ./words { Letter, WordList }
+
+pub const min_players = 2
+pub const max_players = 8  // An owl is drawn with its owner's number, in one digit.
+
+pub type Move = letter(Square, Letter) | owl(Square, Facing) | turn(Square, Facing) | pass
+pub type Refusal = game_over | not_your_turn
+
+// A player stays `passed` until somebody changes the grid.
+pub type Status = playing | passed | out
+pub data Player { name: Text, status: Status = :playing }
+
+pub type Ending = one_player_left | grid_full | everyone_passed
+
+pub type Game {
+  pub readonly grid: Grid,
+  pub readonly ledger: Ledger,
+  pub readonly players: List<Player>,
+  pub readonly turn: Size,
+}
+  claim @turn < @players.size
+
+  // The turn never rests with a player who has left.
+  claim @players[@turn].status is not :out
+
+  // Points are never taken back.
+  claim every method { @ledger.paid.starts_with((old @ledger).paid) }
+
+pub fn Game.new(side: Side, names: [Text]) -> Game {
+  require min_players <= names.size <= max_players
+
+  Game {
+    grid: Grid.new(side),
+    ledger: Ledger.new(),
+    players: names.map(name => Player { name }),
+    turn: 0,
+  }
+}
+
+// Returns none while the game is on.
+pub fn Game.ending(self) -> Ending? {
+  if @players.count(player => player.status is not :out) < min_players { return :one_player_left }
+  if @grid.is_full() { return :grid_full }
+  if @players.all(player => player.status is not :playing) { return :everyone_passed }
+  none
+}
+
+// Says that the grid has room for this move.
+spec fn fits(move: Move, grid: Grid) -> Bool {
+  match move {
+    :letter(square, _) | :owl(square, _) => grid.has_square(square) and not grid.tiles.has(square)
+    :turn(square, facing) => grid.tiles.get(square) is some(:owl(_, was)) and was != facing
+    :pass => true
+  }
+}
+
+// Says that no tile was lost or covered, and that no owl changed hands.
+spec fn keeps_tiles(before: Grid, after: Grid) -> Bool {
+  every square, tile in before.tiles {
+    match tile {
+      :letter(_) => after.tiles.get(square) == tile
+      :owl(owner, _) => after.tiles.get(square) is some(:owl(still, _)) and still == owner
+    }
+  }
+}
+
+// Says that this square has changed as the move asked, or not at all if the move was elsewhere.
+spec fn shows_move(before: Grid, after: Grid, player: Size, move: Move, square: Square) -> Bool {
+  tile = after.tiles.get(square)
+  match move {
+    :letter(at, letter) if at == square => tile == Tile.letter(letter)
+    :owl(at, facing) if at == square => tile == Tile.owl(player, facing)
+    :turn(at, facing) if at == square => tile is some(:owl(_, now)) and now == facing
+    else => tile == before.tiles.get(square)
+  }
+}
+
+pub fn Game.play(edit self, list: WordList, player: Size, move: Move) {
+  claim succeeds == ((old self).ending() is none and player == old @turn and fits(move, old @grid))
+  claim if fails { identical(self, old self) }
+  claim keeps_tiles(old @grid, @grid)
+  claim if succeeds {
+    every square: Square { shows_move(old @grid, @grid, player, move, square) }
+  }
+
+  claim if succeeds { is_settled(old @ledger, @ledger, @grid, list) }
+  claim if succeeds { is_next(@players, player, @turn) }
+
+  if @ending() is not none { fail Refusal.game_over }
+  if player != @turn { fail Refusal.not_your_turn }
+  match move {
+    :letter(square, letter) => @grid.place(square, :letter(letter))
+    :owl(square, facing) => @grid.place(square, :owl(player, facing))
+    :turn(square, facing) => @grid.turn_owl(square, facing)
+    :pass => {}
+  }
+
+  if move is :pass {
+    @players[player].status = :passed
+  } else {
+    for edit other in @players {
+      if other.status is :passed { other.status = :playing }
+    }
+  }
+
+  @ledger.settle(@grid, list)
+  @turn = next_player(@players, player)
+}
+
+// Takes a player out of the game. Their owls stay on the grid, and go on reading.
+pub fn Game.retire(edit self, player: Size) {
+  require @ending() is none, player < @players.size
+
+  @players[player].status = :out
+  if player == @turn { @turn = next_player(@players, player) }
+}
+
+// Says that, going around from `from`, `next` is the first player who's still in.
+spec fn is_next(players: [Player], from: Int, next: Int) -> Bool {
+  0 <= next < players.size and players[next].status is not :out and every at, player in players {
+    is_between = if from < next { from < at < next } else { at > from or at < next }
+    if is_between { player.status is :out }
+  }
+}
+
+fn next_player(players: [Player], from: Size) -> Size {
+  require from < players.size
+  claim is_next(players, from, result)
+
+  for at in from + 1..players.size {
+    if players[at].status is not :out { return at }
+  }
+
+  players.find_where(player => player.status is not :out) else panic("somebody is still in")
+}
+
+// Returns the players who are still in and have the best score among those.
+pub fn Game.leaders(self) -> List<Size> {
+  var leaders = List<Size>(), best = 0
+  for at, player in @players {
+    score = @ledger.score(at)
+    if player.status is :out or score < best { continue }
+    if score > best { leaders.clear() }
+    best = score
+    leaders.push(at)
+  }
+
+  leaders
+}
