@@ -2,6 +2,7 @@
 import net
 import tasks
 import server/listener
+import ./command
 import ./words { WordList }
 
 const max_line_size = 256
@@ -15,13 +16,20 @@ pub const options: listener.Options = listener.Options {
 pub fn handle_connection(edit connection: listener.Connection, list: WordList) {
   loop {
     connection.mark_idle()
-    line = connection.read_line(max_line_size).utf8_lossy().lower_ascii()
-    match line.words().list() {
-      ["check", word] if words.is_spellable(word) => {
+    line = connection.read_line(max_line_size)
+    request = command.parse(line) catch mistake {
+      connection.send("No: {mistake.advice}\n")
+      continue
+    }
+
+    match request {
+      :check(word) => {
         verdict = if list.has(word) { "is" } else { "isn't" }
         connection.send("{word.upper_ascii()} {verdict} in the word list.\n")
       }
-      else => connection.send("No: that isn't a command.\n")
+      :help => connection.send(command.help)
+      :quit => return connection.send("Goodbye.\n")
+      else => connection.send("No: no game has been started.\n")
     }
   }
 }

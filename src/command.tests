@@ -1,0 +1,41 @@
+import ./view
+
+test "a move is read in either case, with any spacing" {
+  c4 = Square { column: 2, row: 3 }
+  expect parse("  Letter\tC4  T ") == :move(:letter(c4, 't'))
+  expect parse("owl c4 LEFT") == :move(:owl(c4, :left))
+  expect parse("turn c4 up") == :move(:turn(c4, :up))
+}
+
+test "every square is read as it's shown" (square: Square) {
+  expect parse_square(view.square_name(square)) == square
+}
+
+test "a bad square is refused" {
+  square = each("c", "4", "4c", "c0", "c-1", "c+1", "c27", "cc4", "é4", "c-9223372036854775808")
+  expect parse("owl {square} up") fails Mistake {
+    advice: "a square is a column and a row on the grid, such as c4.",
+  }
+}
+
+test "a bad letter, direction or name is refused" {
+  expect parse("letter c4 {each("ab", "7", "é", "<")}") fails Mistake {
+    advice: "a tile has one letter, from A to Z.",
+  }
+
+  expect parse("turn c4 north") fails Mistake { advice: "an owl faces up, down, left or right." }
+  expect parse("join {each("a".repeat(17), "ann:", "\u{1b}[2J")}") fails Mistake {
+    advice: "a name is 1 to 16 letters, from A to Z.",
+  }
+}
+
+test "a command with a part missing is answered with an example" {
+  expect parse("owl c4") fails Mistake {
+    advice: "give a square and a direction, as in: owl d4 left",
+  }
+}
+
+test "no line causes a panic" (verb: u8, rest: [u8]) {
+  start = ["", "letter ", "letter c4 ", "owl ", "turn c4 ", "join ", "check "][verb % 7]
+  _ = parse(concat([start, rest])) catch _ { return }
+}
