@@ -5,6 +5,7 @@ import net
 import tasks
 import server/config
 import server/listener
+import ./room { Shared }
 import ./talk
 import ./words { WordList }
 
@@ -28,13 +29,15 @@ fn load_words(file: cli.File) -> WordList {
 fn main() {
   options = cli.read<Options>("owls")
   list = load_words(options.words)
-  has_listened = listener.serve(
-    options.listen.host,
-    options.listen.port,
-    talk.options,
-    port => Console.line("listening on {options.listen.line_with_port(port)}"),
-    connection => talk.handle_connection(edit connection, list),
-    talk.send_goodbye,
-  )
-  if not has_listened { tasks.quit(1) }
+  with Shared = room.new() {
+    has_listened = listener.serve(
+      options.listen.host,
+      options.listen.port,
+      talk.options,
+      port => Console.line("listening on {options.listen.line_with_port(port)}"),
+      connection => talk.handle_connection(edit connection, list),
+      talk.send_goodbye,
+    )
+    if not has_listened { tasks.quit(1) }
+  }
 }

@@ -1,36 +1,76 @@
-// Handles one connection: it reads each line, and sends the reply.
+// Handles one connection: it carries out each line, and sends whatever is in the client's outbox.
 import net
+import shared_state { Tx }
 import tasks
 import server/listener
-import ./command
+import ./command { Command }
+import ./outboxes { Client }
+import ./room { Refusal, Room, Shared }
 import ./words { WordList }
 
 const max_line_size = 256
 
 pub const options: listener.Options = listener.Options {
   shutdown_timeout: 4s,
+  idle_timeout: forever,  // A client may only watch. TCP keepalive drops a dead one.
+  read_timeout: 10m,
+  max_connections: 1000,
   files_per_connection: 0,
+  memory_per_connection: 256 << 10,
   limits: tasks.Limits { cpu: :per_slice(10s), memory: 16 << 20 },
 }
 
+// However the connection ends, even in a panic, this is dropped and its cleanup runs.
+unique type Visit { client: Client } cleanup disconnect(client)
+
+fn disconnect(client: Client) {
+  shared_state.change(Shared, (room, tx) => room.disconnect(edit tx, client))
+}
+
 pub fn handle_connection(edit connection: listener.Connection, list: WordList) {
+  visit = Visit { client: shared_state.change(Shared, (room, tx) => room.connect(edit tx)) }
   loop {
+    outbox = shared_state.change(Shared, (room, _) => room.outboxes.collect(visit.client))
+    connection.send(outbox.text)
+    if outbox.is_last { return }
+
     connection.mark_idle()
-    line = connection.read_line(max_line_size)
-    request = command.parse(line) catch mistake {
-      connection.send("No: {mistake.advice}\n")
-      continue
+    line = connection.read_line_or(
+      max_line_size,
+      outboxes.wake_key(visit.client),
+      () => shared_state.read(Shared, room => room.outboxes.has_output(visit.client)),
+    ) else continue
+
+    if not line.trim().is_empty() { answer(visit.client, line, list) }
+  }
+}
+
+// People make typing mistakes, so a bad line gets advice and the connection stays open. The
+// listener itself turns away a browser's request.
+fn answer(client: Client, line: [u8], list: WordList) {
+  shared_state.change(Shared, (room, tx) => {
+    obey(edit room, edit tx, client, command.parse(line), list)
+  }) catch e {
+    advice: Text = match e {
+      command.Mistake(mistake) => mistake.advice
+      Refusal(refusal) => refusal.advice
     }
 
-    match request {
-      :check(word) => {
-        verdict = if list.has(word) { "is" } else { "isn't" }
-        connection.send("{word.upper_ascii()} {verdict} in the word list.\n")
-      }
-      :help => connection.send(command.help)
-      :quit => return connection.send("Goodbye.\n")
-      else => connection.send("No: no game has been started.\n")
+    shared_state.change(Shared, (room, tx) => room.outboxes.tell(edit tx, client, "No: {advice}\n"))
+  }
+}
+
+fn obey(edit room: Room, edit tx: Tx, client: Client, request: Command, list: WordList) {
+  match request {
+    :join(name) => room.join(edit tx, client, name)
+    :leave => room.leave(edit tx, client)
+    :start | :move(_) | :board | :owls | :paid => fail Refusal.no_game
+    :check(word) => {
+      verdict = if list.has(word) { "is" } else { "isn't" }
+      room.outboxes.tell(edit tx, client, "{word.upper_ascii()} {verdict} in the word list.\n")
     }
+    :help => room.outboxes.tell(edit tx, client, command.help)
+    :quit => room.outboxes.dismiss(edit tx, client, "Goodbye.\n")
   }
 }
 

@@ -1,0 +1,55 @@
+// What each client has yet to be sent. Only a client's own task writes to its socket, so its
+// messages stay in order, and one that reads slowly delays nobody else.
+import shared_state { Table, Tx, Visitor }
+import tasks
+
+const max_backlog = 64 << 10  // A client that falls further behind than this is disconnected.
+const output_added = tasks.Notify.new()
+
+// Stands for one connection, and is never used again.
+pub type Client = distinct Int
+
+// If `is_last` is set, the connection ends once the text is sent.
+pub data Outbox { text: Text = "", is_last: Bool = false }
+
+pub type Outboxes { boxes: Table<Client, Outbox> = Table(), opened: Int = 0 }
+
+pub fn Outboxes.new() -> Outboxes { Outboxes {} }
+
+pub fn Outboxes.visit(edit self, edit visitor: Visitor) { @boxes.visit(edit visitor) }
+
+// The client's task is woken with this whenever it has something to send.
+pub fn wake_key(client: Client) -> tasks.Notify { output_added.derive(Int(client)) }
+
+pub fn Outboxes.open(edit self) -> Client {
+  @opened += 1
+  @boxes.put(Client(@opened), Outbox {})
+  Client(@opened)
+}
+
+pub fn Outboxes.close(edit self, client: Client) { @boxes.remove(client) }
+
+pub fn Outboxes.has_output(self, client: Client) -> Bool { @boxes.at(client).text != "" }
+
+pub fn Outboxes.collect(edit self, client: Client) -> Outbox {
+  replace(edit @boxes.at_to_edit(client), Outbox {})
+}
+
+// Only the backlog counts toward the limit, so that one long reply doesn't end a connection.
+pub fn Outboxes.tell(edit self, edit tx: Tx, client: Client, text: Str) {
+  if @boxes.at(client).is_last { return }
+  edit outbox = @boxes.at_to_edit(client)
+  outbox.is_last = outbox.text.size > max_backlog
+  outbox.text.add(if outbox.is_last { "You fell too far behind. Goodbye.\n" } else { text })
+  tx.wake_all(wake_key(client))
+}
+
+pub fn Outboxes.tell_everyone(edit self, edit tx: Tx, text: Str) {
+  for client in @boxes.keys() { @tell(edit tx, client, text) }
+}
+
+// Sends this, and then ends the connection.
+pub fn Outboxes.dismiss(edit self, edit tx: Tx, client: Client, text: Str) {
+  @tell(edit tx, client, text)
+  @boxes.at_to_edit(client).is_last = true
+}
