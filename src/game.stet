@@ -7,7 +7,11 @@ pub const min_players = 2
 pub const max_players = 8  // An owl is drawn with its owner's number, in one digit.
 
 pub type Move = letter(Square, Letter) | owl(Square, Facing) | turn(Square, Facing) | pass
-pub type Refusal = game_over | not_your_turn
+
+pub table Refusal | advice: Str {
+  game_over       | "the game is over."
+  not_your_turn   | "it isn't your turn."
+}
 
 // A player stays `passed` until somebody changes the grid.
 pub type Status = playing | passed | out

@@ -23,7 +23,12 @@ pub type Tile = letter(Letter) | owl(owner: Size, facing: Facing)
 pub type Grid { pub readonly side: Side, pub readonly tiles: Map<Square, Tile> = Map() }
   claim every square, _ in @tiles { square.column < @side and square.row < @side }
 
-pub type Refusal = off_the_grid | occupied | no_owl_there | already_facing
+pub table Refusal | advice: Str {
+  off_the_grid    | "that square is off the grid."
+  occupied        | "that square is taken."
+  no_owl_there    | "there's no owl on that square."
+  already_facing  | "that owl already faces that way."
+}
 
 pub fn Grid.new(side: Side) -> Grid { Grid { side } }
 

@@ -5,6 +5,7 @@ import net
 import tasks
 import server/config
 import server/listener
+import ./grid { Side }
 import ./room { Shared }
 import ./talk
 import ./words { WordList }
@@ -12,6 +13,7 @@ import ./words { WordList }
 data Options {
   listen: net.Address,  // where players connect
   words: cli.File,      // the word list, with one word on each line
+  size: Side = 7,       // how many squares each side of the grid has
 }
 
 Options is cli.Cli { words as "--words" }
@@ -29,7 +31,7 @@ fn load_words(file: cli.File) -> WordList {
 fn main() {
   options = cli.read<Options>("owls")
   list = load_words(options.words)
-  with Shared = room.new() {
+  with Shared = room.new(options.size) {
     has_listened = listener.serve(
       options.listen.host,
       options.listen.port,

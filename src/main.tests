@@ -3,12 +3,10 @@
 import tasks
 import server/scenarios { checkpoint, close, send_sigterm, write_bytes }
 
-const arguments: List<Text> = ["--listen", "127.0.0.1:8090", "--words", "words.txt"]
-
 fn with_server(scenario: fn()) {
   scenarios.run(
     main,
-    settings: arguments.map(argument => argument[..]),
+    settings: ["--listen", "127.0.0.1:8090", "--words", "words.txt", "--size", "4"],
     files: [("words.txt", "at\ncat\nstop\npots\nnoon\n")],
     scenario,
   )
@@ -78,12 +76,15 @@ test "everyone sees who sits down and who leaves" with scenarios {
       "Which Way the Owl Faces. Type help for the rules.",
       "Nobody has a seat. Type join and a name to take one.",
     ]
-    expect send("ann", "join Ann\n") == "ann sits down. Seated: ann.\n"
+    expect send("ann", "join Ann\n") == "ann sits down. Seated: ann. Waiting for another player.\n"
     expect send("ann", "join anne\n") == "No: you already have a seat.\n"
 
     _ = send("bob", "join bob\n")
     close("bob")
-    expect receive("ann") == "bob sits down. Seated: ann, bob.\nbob leaves. Seated: ann.\n"
+    expect receive("ann").lines() == [
+      "bob sits down. Seated: ann, bob. Any of them can type start.",
+      "bob leaves. Seated: ann. Waiting for another player.",
+    ]
     expect send("ann", "leave\n").starts_with("ann leaves. Nobody has a seat.")
   })
 }
@@ -92,5 +93,94 @@ test "of the clients that ask for one name at once, just one gets it" with scena
   with_server(() => {
     replies = simulate(only: [], () => tasks.map_index(3, i => send("client-{i}", "join ann\n")))
     expect replies.count(reply => reply.contains("No: that name is taken.")) == 2
+  })
+}
+
+// Seats these players, each on a connection of the same name, and starts a game.
+fn start_game(names: [Str]) {
+  for name in names { _ = send(name, "join {name}\n") }
+  expect send(names[0], "start\n").ends_with("{names[0]} to move.\n")
+  catch_up(names)
+}
+
+test "a game is played from start to finish, while somebody watches" with scenarios {
+  with_server(() => {
+    start_game(["ann", "bob"])
+    _ = send("ann", "owl d1 down\n")
+    _ = send("bob", "letter a1 c\n")
+    _ = send("ann", "letter b1 a\n")
+    _ = send("bob", "letter c1 t\n")
+    expect receive("watcher").contains("  1  C  A  T  1v\n")
+    _ = send("ann", "pass\n")
+    catch_up(["ann", "bob", "watcher"])
+
+    news = send("bob", "turn d1 left\n")
+    expect news.lines() == [
+      "bob turns the owl on d1 to face left.",
+      "The owl on d1 reads CAT (a1-c1): 3 points to ann.",
+      "",
+      "     a  b  c  d",
+      "  1  C  A  T <1",
+      "  2  .  .  .  .",
+      "  3  .  .  .  .",
+      "  4  .  .  .  .",
+      "",
+      "Score: [1] ann 3   [2] bob 0",
+      "ann to move.",
+    ]
+    expect receive("ann") == news
+    expect receive("watcher") == news
+    expect send("watcher", "owls\n") == "ann's owl on d1 faces left and sees CAT.\n"
+
+    _ = send("ann", "pass\n")
+    expect send("bob", "pass\n").contains("Game over: everyone passed. ann wins.\n")
+    expect send("bob", "paid\n") == "The owl on d1 reads CAT (a1-c1): 3 points to ann.\n"
+    expect send("bob", "pass\n") == "No: no game is being played.\n"
+
+    start_game(["bob", "ann"])
+    expect send("bob", "paid\n") == "No word has been paid for yet.\n"
+  })
+}
+
+test "only the player whose turn it is can move, and only they hear of a refusal" with scenarios {
+  with_server(() => {
+    start_game(["ann", "bob"])
+    catch_up(["eve"])
+    expect send("bob", "letter a1 a\n") == "No: it isn't your turn.\n"
+    expect send("eve", "letter a1 a\n") == "No: you don't have a seat.\n"
+    expect send("eve", "leave\n") == "No: you don't have a seat.\n"
+    expect send("eve", each("join ann\n", "start\n")).starts_with("No: a game is on.")
+    expect send("ann", "letter e1 a\n") == "No: that square is off the grid.\n"
+    expect receive("bob") == ""
+  })
+}
+
+test "a game needs two players, and starts by itself with eight" with scenarios {
+  with_server(() => {
+    expect send("a", "join a\nstart\n").ends_with("No: a game needs at least two players.\n")
+    expect send("b", "start\n").ends_with("No: you don't have a seat.\n")
+    for name in ["b", "c", "d", "e", "f", "g", "h"] { _ = send(name, "join {name}\n") }
+    expect receive("a").ends_with("[8] h 0\na to move.\n")
+  })
+}
+
+test "a player who leaves is out, and the last one left wins" with scenarios {
+  with_server(() => {
+    start_game(["ann", "bob", "cy"])
+    expect send("ann", "leave\n")
+      .ends_with("[1] ann 0 (out)   [2] bob 0   [3] cy 0\nbob to move.\n")
+    expect send("ann", "pass\n") == "No: you don't have a seat.\n"
+    expect send("cy", "leave\n").contains("Game over: only one player is left. bob wins.\n")
+  })
+}
+
+test "when players go for one square at once, just one tile lands on it" with scenarios {
+  with_server(() => {
+    names = ["ann", "bob", "cy"]
+    start_game(names)
+    _ = simulate(only: [], () => tasks.map(names, name => send(name, "owl a1 up\nowl a1 up\n")))
+    board = receive("watcher")
+    expect board.contains("  1  1^ .  .  .\n")
+    expect board.ends_with("bob to move.\n")
   })
 }

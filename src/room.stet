@@ -1,56 +1,102 @@
-// The state that all connections share: who is here, and who has a seat. A change runs on a draft,
-// so one that's refused or panics leaves no trace.
+// The state that all connections share: who is here, who has a seat, and the game. A change runs on
+// a draft, so one that's refused or panics leaves no trace.
 import shared_state { SharedState, Tx, Visitor }
 import ./command { Name }
-import ./game { max_players }
+import ./game { Game, Move, max_players, min_players }
+import ./grid { Side }
 import ./outboxes { Client, Outboxes }
+import ./view
+import ./words { WordList }
 
 pub shared port Shared = SharedState<Room>
 
-data Seat { name: Name, client: Client }
+// A seat has no client once its player has left the game.
+data Seat { name: Name, client: Client? }
 
-// The seats are in the order of play.
-pub type Room { pub outboxes: Outboxes = Outboxes.new(), seats: List<Seat> = [] }
+pub type Room {
+  side: Side,
+  pub outboxes: Outboxes = Outboxes.new(),
+  // During a game, there's a seat for each of its players, in the same order.
+  seats: List<Seat> = [],
+  // A game stays here after it ends, for people to look at. It's frozen because every change to
+  // the room would copy it otherwise.
+  game: Frozen<Game>? = none,
+}
 
 pub table Refusal | advice: Str {
   already_seated  | "you already have a seat."
   name_taken      | "that name is taken."
-  no_free_seat    | "all the seats are taken."
-  not_seated      | "you don't have a seat. Type join and a name to take one."
-  no_game         | "no game has been started."
+  not_seated      | "you don't have a seat."
+  too_few_players | "a game needs at least two players."
+  game_is_on      | "a game is on. You can watch it, and join the next one."
+  no_game         | "no game is being played."
 }
 
 fn Room.visit_tables(edit self, edit visitor: Visitor) { @outboxes.visit(edit visitor) }
 
-pub fn new() -> SharedState<Room> { shared_state.new(Room {}, Room.visit_tables) }
+pub fn new(side: Side) -> SharedState<Room> { shared_state.new(Room { side }, Room.visit_tables) }
 
 fn Room.seat_of(self, client: Client) -> Size? { @seats.find_where(seat => seat.client == client) }
 
-fn Room.seating(self) -> Text {
-  if @seats.is_empty() {
-    return "Nobody has a seat. Type join and a name to take one.\n"
-  }
+pub fn Room.latest_game(self) -> read Game { @game else fail Refusal.no_game }
 
-  "Seated: {@seats.map(seat => seat.name).join(", ")}.\n"
+fn Room.game_in_play(self) -> read Game? {
+  if @game is some(game) and game.ending() is none { game } else { none }
+}
+
+fn Room.is_playing(self) -> Bool { @game_in_play() is not none }
+
+fn Room.seating(self) -> Text {
+  match @seats {
+    [] => "Nobody has a seat. Type join and a name to take one.\n"
+    [seat] => "Seated: {seat.name}. Waiting for another player.\n"
+    else => "Seated: {@seats.map(seat => seat.name).join(", ")}. Any of them can type start.\n"
+  }
 }
 
 pub fn Room.connect(edit self, edit tx: Tx) -> Client {
   client = @outboxes.open()
-  @outboxes.tell(edit tx, client, "Which Way the Owl Faces. Type help for the rules.\n{@seating()}")
+  scene = if @game_in_play() is some(game) { view.position(game) } else { @seating() }
+  @outboxes.tell(edit tx, client, "Which Way the Owl Faces. Type help for the rules.\n{scene}")
   client
 }
 
 pub fn Room.disconnect(edit self, edit tx: Tx, client: Client) {
-  @outboxes.close(client)
   if @seat_of(client) is some(at) { @vacate(edit tx, at) }
+  @outboxes.close(client)
 }
 
 pub fn Room.join(edit self, edit tx: Tx, client: Client, name: Name) {
   if @seat_of(client) is not none { fail Refusal.already_seated }
+  if @is_playing() { fail Refusal.game_is_on }
   if @seats.any(seat => seat.name == name) { fail Refusal.name_taken }
-  if @seats.size == max_players { fail Refusal.no_free_seat }
   @seats.push(Seat { name, client })
-  @outboxes.tell_everyone(edit tx, "{name} sits down. {@seating()}")
+  if @seats.size < max_players {
+    @outboxes.tell_everyone(edit tx, "{name} sits down. {@seating()}")
+  } else {
+    // Otherwise eight idle clients could keep everyone else from ever playing.
+    @begin(edit tx, "{name} takes the last seat, and the game starts.\n")
+  }
+}
+
+pub fn Room.start(edit self, edit tx: Tx, client: Client) {
+  if @is_playing() { fail Refusal.game_is_on }
+  at = @seat_of(client) else fail Refusal.not_seated
+  if @seats.size < min_players { fail Refusal.too_few_players }
+  @begin(edit tx, "{@seats[at].name} starts the game.\n")
+}
+
+fn Room.begin(edit self, edit tx: Tx, news: Str) {
+  @publish(edit tx, Game.new(@side, @seats.map(seat => Text(seat.name))), news)
+}
+
+pub fn Room.play(edit self, edit tx: Tx, list: WordList, client: Client, move: Move) {
+  var game = copy (@game_in_play() else fail Refusal.no_game)
+  at = @seat_of(client) else fail Refusal.not_seated
+  paid_before = game.ledger.paid.size
+  game.play(list, at, move)
+  payments = view.payments(game, game.ledger.paid[paid_before..])
+  @publish(edit tx, game, view.move(@seats[at].name, move) + payments)
 }
 
 pub fn Room.leave(edit self, edit tx: Tx, client: Client) {
@@ -58,6 +104,24 @@ pub fn Room.leave(edit self, edit tx: Tx, client: Client) {
 }
 
 fn Room.vacate(edit self, edit tx: Tx, at: Size) {
-  seat = @seats.remove(at)
-  @outboxes.tell_everyone(edit tx, "{seat.name} leaves. {@seating()}")
+  if @game_in_play() is some(current) {
+    var game = copy current
+    game.retire(at)
+    @seats[at].client = none
+    @publish(edit tx, game, "{@seats[at].name} leaves the game.\n")
+  } else {
+    seat = @seats.remove(at)
+    @outboxes.tell_everyone(edit tx, "{seat.name} leaves. {@seating()}")
+  }
+}
+
+// Makes this the room's game, and shows it to everyone. When a game ends, its seats are freed.
+fn Room.publish(edit self, edit tx: Tx, take game: Game, news: Str) {
+  @outboxes.tell_everyone(edit tx, "{news}{view.position(game)}")
+  if game.ending() is not none {
+    @seats.clear()
+    @outboxes.tell_everyone(edit tx, "Type join and a name to play again.\n")
+  }
+
+  @game = Frozen.of(game)
 }

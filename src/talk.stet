@@ -4,8 +4,11 @@ import shared_state { Tx }
 import tasks
 import server/listener
 import ./command { Command }
+import ./game
+import ./grid
 import ./outboxes { Client }
-import ./room { Refusal, Room, Shared }
+import ./room { Room, Shared }
+import ./view
 import ./words { WordList }
 
 const max_line_size = 256
@@ -53,7 +56,9 @@ fn answer(client: Client, line: [u8], list: WordList) {
   }) catch e {
     advice: Text = match e {
       command.Mistake(mistake) => mistake.advice
-      Refusal(refusal) => refusal.advice
+      room.Refusal(refusal) => refusal.advice
+      game.Refusal(refusal) => refusal.advice
+      grid.Refusal(refusal) => refusal.advice
     }
 
     shared_state.change(Shared, (room, tx) => room.outboxes.tell(edit tx, client, "No: {advice}\n"))
@@ -64,7 +69,11 @@ fn obey(edit room: Room, edit tx: Tx, client: Client, request: Command, list: Wo
   match request {
     :join(name) => room.join(edit tx, client, name)
     :leave => room.leave(edit tx, client)
-    :start | :move(_) | :board | :owls | :paid => fail Refusal.no_game
+    :start => room.start(edit tx, client)
+    :move(move) => room.play(edit tx, list, client, move)
+    :board => room.outboxes.tell(edit tx, client, view.position(room.latest_game()))
+    :owls => room.outboxes.tell(edit tx, client, view.readings(room.latest_game()))
+    :paid => room.outboxes.tell(edit tx, client, view.all_payments(room.latest_game()))
     :check(word) => {
       verdict = if list.has(word) { "is" } else { "isn't" }
       room.outboxes.tell(edit tx, client, "{word.upper_ascii()} {verdict} in the word list.\n")

@@ -42,7 +42,7 @@ fn scores(game: Game) -> Text {
   "Score: {entries.join("   ")}\n"
 }
 
-pub fn board(game: Game) -> Text { "\n{picture(game.grid)}\n{scores(game)}" }
+fn board(game: Game) -> Text { "\n{picture(game.grid)}\n{scores(game)}" }
 
 pub fn move(name: Str, made: Move) -> Text {
   match made {
@@ -64,6 +64,11 @@ pub fn payments(game: Game, finds: [Find]) -> Text {
   finds.map(find => payment(game, find)).join("")
 }
 
+pub fn all_payments(game: Game) -> Text {
+  if game.ledger.paid.is_empty() { return "No word has been paid for yet.\n" }
+  payments(game, game.ledger.paid)
+}
+
 // Spells out what each owl sees, which is hard to do by eye for one that faces right or down.
 pub fn readings(game: Game) -> Text {
   var text = ""
@@ -79,7 +84,7 @@ pub fn readings(game: Game) -> Text {
 }
 
 // Says whose move it is, or how the game ended.
-pub fn status(game: Game) -> Text {
+fn status(game: Game) -> Text {
   reason = match game.ending() else return "{game.players[game.turn].name} to move.\n" {
     :one_player_left => "only one player is left"
     :grid_full => "the grid is full"
@@ -90,3 +95,5 @@ pub fn status(game: Game) -> Text {
   verb = if names.size == 1 { "wins" } else { "share the win" }
   "Game over: {reason}. {names.join(" and ")} {verb}.\n"
 }
+
+pub fn position(game: Game) -> Text { board(game) + status(game) }
