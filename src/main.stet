@@ -2,6 +2,7 @@
 import cli
 import io
 import net
+import shared_state
 import tasks
 import server/config
 import server/listener
@@ -10,10 +11,13 @@ import ./room { Shared }
 import ./talk
 import ./words { WordList }
 
+type TurnTime = Duration where it >= 1s
+
 data Options {
-  listen: net.Address,  // where players connect
-  words: cli.File,      // the word list, with one word on each line
-  size: Side = 7,       // how many squares each side of the grid has
+  listen: net.Address,       // where players connect
+  words: cli.File,           // the word list, with one word on each line
+  size: Side = 7,            // how many squares each side of the grid has
+  turn_time: TurnTime = 3m,  // how long a player may take over a move
 }
 
 Options is cli.Cli { words as "--words" }
@@ -28,10 +32,20 @@ fn load_words(file: cli.File) -> WordList {
   list
 }
 
+fn keep_time(list: WordList) {
+  while tasks.sleep(1s) is :woke {
+    tasks.isolated(() => {
+      shared_state.change(Shared, (room, tx) => room.enforce_deadline(edit tx, list))
+    }) catch why {
+      Log.line("the turn clock failed: {why}")
+    }
+  }
+}
+
 fn main() {
   options = cli.read<Options>("owls")
   list = load_words(options.words)
-  with Shared = room.new(options.size) {
+  with Shared = room.new(options.size, options.turn_time) {
     has_listened = listener.serve(
       options.listen.host,
       options.listen.port,
@@ -39,6 +53,7 @@ fn main() {
       port => Console.line("listening on {options.listen.line_with_port(port)}"),
       connection => talk.handle_connection(edit connection, list),
       talk.send_goodbye,
+      background: () => keep_time(list),
     )
     if not has_listened { tasks.quit(1) }
   }

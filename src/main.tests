@@ -1,7 +1,7 @@
 // These tests run the real main on a simulated network and clock, so a wait takes no time and a
 // race can be repeated.
 import tasks
-import server/scenarios { checkpoint, close, send_sigterm, write_bytes }
+import server/scenarios { checkpoint, close, send_sigterm, wait, write_bytes }
 
 fn with_server(scenario: fn()) {
   scenarios.run(
@@ -182,5 +182,48 @@ test "when players go for one square at once, just one tile lands on it" with sc
     board = receive("watcher")
     expect board.contains("  1  1^ .  .  .\n")
     expect board.ends_with("bob to move.\n")
+  })
+}
+
+test "a missed turn is a pass, and a second one in a row puts the player out" with scenarios {
+  with_server(() => {
+    start_game(["ann", "bob"])
+    wait(170s)
+    expect receive("bob") == ""
+    wait(10s)
+    expect receive("bob").starts_with("ann runs out of time, and passes.\n")
+
+    // A move of her own wipes the slate clean.
+    _ = send("bob", "letter a1 a\n")
+    _ = send("ann", "letter a2 a\n")
+    _ = send("bob", "letter a3 a\n")
+    wait(181s)
+    expect receive("bob").starts_with("ann runs out of time, and passes.\n")
+
+    _ = send("bob", "letter a4 a\n")
+    wait(181s)
+    news = receive("bob")
+    expect news.starts_with("ann runs out of time again, and is out.\n")
+    expect news.contains("Game over: only one player is left. bob wins.\n")
+  })
+}
+
+test "the clock isn't restarted by a refused move, or by someone else leaving" with scenarios {
+  with_server(() => {
+    start_game(["ann", "bob", "cy"])
+    wait(100s)
+    _ = send("ann", "turn a1 up\n")
+    _ = send("cy", "leave\n")
+    wait(80s)
+    expect receive("bob").contains("ann runs out of time, and passes.\n")
+  })
+}
+
+test "a game that everyone ignores ends, and frees its seats" with scenarios {
+  with_server(() => {
+    start_game(["ann", "bob"])
+    wait(365s)
+    expect receive("ann").contains("Game over: everyone passed.")
+    start_game(["cy", "di"])
   })
 }

@@ -11,16 +11,19 @@ import ./words { WordList }
 pub shared port Shared = SharedState<Room>
 
 // A seat has no client once its player has left the game.
-data Seat { name: Name, client: Client? }
+data Seat { name: Name, client: Client?, missed_last_turn: Bool = false }
 
 pub type Room {
   side: Side,
+  turn_time: Duration,
   pub outboxes: Outboxes = Outboxes.new(),
   // During a game, there's a seat for each of its players, in the same order.
   seats: List<Seat> = [],
   // A game stays here after it ends, for people to look at. It's frozen because every change to
   // the room would copy it otherwise.
   game: Frozen<Game>? = none,
+  // When the turn runs out, if a game is on.
+  deadline: MonotonicTime? = none,
 }
 
 pub table Refusal | advice: Str {
@@ -34,7 +37,9 @@ pub table Refusal | advice: Str {
 
 fn Room.visit_tables(edit self, edit visitor: Visitor) { @outboxes.visit(edit visitor) }
 
-pub fn new(side: Side) -> SharedState<Room> { shared_state.new(Room { side }, Room.visit_tables) }
+pub fn new(side: Side, turn_time: Duration) -> SharedState<Room> {
+  shared_state.new(Room { side, turn_time }, Room.visit_tables)
+}
 
 fn Room.seat_of(self, client: Client) -> Size? { @seats.find_where(seat => seat.client == client) }
 
@@ -75,7 +80,7 @@ pub fn Room.join(edit self, edit tx: Tx, client: Client, name: Name) {
     @outboxes.tell_everyone(edit tx, "{name} sits down. {@seating()}")
   } else {
     // Otherwise eight idle clients could keep everyone else from ever playing.
-    @begin(edit tx, "{name} takes the last seat, and the game starts.\n")
+    @begin(edit tx, "{name} takes the last seat, and the game starts.")
   }
 }
 
@@ -83,11 +88,12 @@ pub fn Room.start(edit self, edit tx: Tx, client: Client) {
   if @is_playing() { fail Refusal.game_is_on }
   at = @seat_of(client) else fail Refusal.not_seated
   if @seats.size < min_players { fail Refusal.too_few_players }
-  @begin(edit tx, "{@seats[at].name} starts the game.\n")
+  @begin(edit tx, "{@seats[at].name} starts the game.")
 }
 
 fn Room.begin(edit self, edit tx: Tx, news: Str) {
-  @publish(edit tx, Game.new(@side, @seats.map(seat => Text(seat.name))), news)
+  game = Game.new(@side, @seats.map(seat => Text(seat.name)))
+  @publish(edit tx, game, "{news} Each turn may take {@turn_time}.\n")
 }
 
 pub fn Room.play(edit self, edit tx: Tx, list: WordList, client: Client, move: Move) {
@@ -95,8 +101,23 @@ pub fn Room.play(edit self, edit tx: Tx, list: WordList, client: Client, move: M
   at = @seat_of(client) else fail Refusal.not_seated
   paid_before = game.ledger.paid.size
   game.play(list, at, move)
+  @seats[at].missed_last_turn = false
   payments = view.payments(game, game.ledger.paid[paid_before..])
   @publish(edit tx, game, view.move(@seats[at].name, move) + payments)
+}
+
+// A turn that has run out counts as a pass. A player who misses two in a row is out.
+pub fn Room.enforce_deadline(edit self, edit tx: Tx, list: WordList) {
+  if Clock.monotonic() < (@deadline else return) { return }
+  var game = copy (@game_in_play() else panic("only a game in play has a deadline"))
+  at = game.turn
+  if @seats[at].missed_last_turn {
+    return @retire(edit tx, game, at, "{@seats[at].name} runs out of time again, and is out.\n")
+  }
+
+  game.play(list, at, :pass) catch _ { panic("the player to move can always pass") }
+  @seats[at].missed_last_turn = true
+  @publish(edit tx, game, "{@seats[at].name} runs out of time, and passes.\n")
 }
 
 pub fn Room.leave(edit self, edit tx: Tx, client: Client) {
@@ -104,15 +125,18 @@ pub fn Room.leave(edit self, edit tx: Tx, client: Client) {
 }
 
 fn Room.vacate(edit self, edit tx: Tx, at: Size) {
-  if @game_in_play() is some(current) {
-    var game = copy current
-    game.retire(at)
-    @seats[at].client = none
-    @publish(edit tx, game, "{@seats[at].name} leaves the game.\n")
+  if @game_in_play() is some(game) {
+    @retire(edit tx, game, at, "{@seats[at].name} leaves the game.\n")
   } else {
     seat = @seats.remove(at)
     @outboxes.tell_everyone(edit tx, "{seat.name} leaves. {@seating()}")
   }
+}
+
+fn Room.retire(edit self, edit tx: Tx, take game: Game, at: Size, news: Str) {
+  game.retire(at)
+  @seats[at].client = none
+  @publish(edit tx, game, news)
 }
 
 // Makes this the room's game, and shows it to everyone. When a game ends, its seats are freed.
@@ -120,7 +144,10 @@ fn Room.publish(edit self, edit tx: Tx, take game: Game, news: Str) {
   @outboxes.tell_everyone(edit tx, "{news}{view.position(game)}")
   if game.ending() is not none {
     @seats.clear()
+    @deadline = none
     @outboxes.tell_everyone(edit tx, "Type join and a name to play again.\n")
+  } else if @game_in_play()?.turn != game.turn {
+    @deadline = Clock.monotonic() + @turn_time
   }
 
   @game = Frozen.of(game)
