@@ -10,6 +10,7 @@ pub type Name = Text where 1 <= it.size <= max_name_size and words.is_spellable(
 
 pub type Command =
   | join(Name)
+  | rejoin(key: Text)
   | start
   | move(Move)
   | leave
@@ -40,6 +41,7 @@ pub const help = """
     pass             the game ends when everyone passes, or the grid is full
   At any time:
     join NAME        take a seat
+    rejoin KEY       get your seat back after you've been cut off
     start            start the game, once everyone has a seat
     leave            give up your seat, and just watch
     board            show the grid and the scores
@@ -58,6 +60,7 @@ pub fn parse(line: [u8]) -> Command fails Mistake {
     ["turn", square, facing] => :move(:turn(parse_square(square), parse_facing(facing)))
     ["pass"] => :move(:pass)
     ["join", name] => :join(parse_name(name))
+    ["rejoin", key] => :rejoin(key)
     ["start"] => :start
     ["leave"] => :leave
     ["board"] => :board
@@ -76,6 +79,7 @@ table usage(verb: Str) -> Str {
   "owl"    => "give a square and a direction, as in: owl d4 left"
   "turn"   => "give a square and a direction, as in: turn d4 up"
   "join"   => "give one name, as in: join ann"
+  "rejoin" => "give the key that you were sent when you joined."
   "check"  => "give one word, in the letters A to Z."
   else     => "that isn't a command. Type help to see them."
 }

@@ -76,7 +76,8 @@ test "everyone sees who sits down and who leaves" with scenarios {
       "Which Way the Owl Faces. Type help for the rules.",
       "Nobody has a seat. Type join and a name to take one.",
     ]
-    expect send("ann", "join Ann\n") == "ann sits down. Seated: ann. Waiting for another player.\n"
+    expect send("ann", "join Ann\n").lines()[1..]
+      == ["ann sits down. Seated: ann. Waiting for another player."]
     expect send("ann", "join anne\n") == "No: you already have a seat.\n"
 
     _ = send("bob", "join bob\n")
@@ -225,5 +226,54 @@ test "a game that everyone ignores ends, and frees its seats" with scenarios {
     wait(365s)
     expect receive("ann").contains("Game over: everyone passed.")
     start_game(["cy", "di"])
+  })
+}
+
+// Takes a seat, and returns the line that gets it back.
+fn join_for_key(name: Str) -> Text {
+  (_, rest) = send(name, "join {name}\n").cut_text("come back and type: ")
+  "{(rest else panic("no key was sent")).lines()[0]}\n"
+}
+
+test "a player who is cut off keeps their seat, and only their key gets it back" with scenarios {
+  with_server(() => {
+    catch_up(["bob"])
+    rejoin = join_for_key("ann")
+    expect not send("bob", "join bob\nstart\n").contains(rejoin)
+    close("ann")
+    expect receive("bob") == "ann has lost the connection.\n"
+    expect send("bob", rejoin) == "No: you already have a seat.\n"
+
+    catch_up(["eve"])
+    guess = each("rejoin ann\n", "rejoin {"0".repeat(32)}\n", "{rejoin.first_bytes(20)}\n")
+    reply = write_bytes("eve", "{guess}pass\n", 1s)
+    expect reply.bytes() == "That key doesn't fit any seat. Goodbye.\n"
+    expect reply.is_closed()
+
+    expect send("ann again", rejoin).ends_with("ann to move.\nann is back.\n")
+    expect send("ann again", "pass\n").starts_with("ann passes.\n")
+  })
+}
+
+test "of the connections that rejoin at once, just one ends up with the seat" with scenarios {
+  with_server(() => {
+    rejoin = join_for_key("ann")
+    _ = send("bob", "join bob\nstart\n")
+    replies = simulate(only: [], () => tasks.map_index(3, i => send("client-{i}", rejoin)))
+    farewell = "You've rejoined from somewhere else. Goodbye.\n"
+    expect receive("ann").ends_with(farewell)
+    expect replies.count(reply => reply.ends_with(farewell)) == 2
+
+    last = replies.find_where(reply => not reply.ends_with(farewell)) else panic("nobody is left")
+    expect send("client-{last}", "pass\n").starts_with("ann passes.\n")
+  })
+}
+
+test "a key is no use once its player is out" with scenarios {
+  with_server(() => {
+    rejoin = join_for_key("ann")
+    _ = send("bob", "join bob\n")
+    _ = send("cy", "join cy\nstart\n")
+    expect send("ann", "leave\n{rejoin}").ends_with("That key doesn't fit any seat. Goodbye.\n")
   })
 }

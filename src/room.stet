@@ -1,5 +1,7 @@
 // The state that all connections share: who is here, who has a seat, and the game. A change runs on
 // a draft, so one that's refused or panics leaves no trace.
+import codec
+import sha256
 import shared_state { SharedState, Tx, Visitor }
 import ./command { Name }
 import ./game { Game, Move, max_players, min_players }
@@ -10,8 +12,14 @@ import ./words { WordList }
 
 pub shared port Shared = SharedState<Room>
 
-// A seat has no client once its player has left the game.
-data Seat { name: Name, client: Client?, missed_last_turn: Bool = false }
+data Seat {
+  name: Name,
+  // The connection that plays from here, unless it has dropped or the player is out.
+  client: Client?,
+  // Lets the player take the seat from another connection, until they're out.
+  key: Text?,
+  missed_last_turn: Bool = false,
+}
 
 pub type Room {
   side: Side,
@@ -66,22 +74,42 @@ pub fn Room.connect(edit self, edit tx: Tx) -> Client {
   client
 }
 
+// During a game, the seat is kept for its player, whose clock goes on running.
 pub fn Room.disconnect(edit self, edit tx: Tx, client: Client) {
-  if @seat_of(client) is some(at) { @vacate(edit tx, at) }
   @outboxes.close(client)
+  at = @seat_of(client) else return
+  if not @is_playing() { return @vacate(edit tx, at) }
+  @seats[at].client = none
+  @outboxes.tell_everyone(edit tx, "{@seats[at].name} has lost the connection.\n")
 }
 
 pub fn Room.join(edit self, edit tx: Tx, client: Client, name: Name) {
   if @seat_of(client) is not none { fail Refusal.already_seated }
   if @is_playing() { fail Refusal.game_is_on }
   if @seats.any(seat => seat.name == name) { fail Refusal.name_taken }
-  @seats.push(Seat { name, client })
+  key = codec.hex(Random.bytes(16))
+  @seats.push(Seat { name, client, key })
+  @outboxes.tell(edit tx, client, "If you're cut off in a game, come back and type: rejoin {key}\n")
   if @seats.size < max_players {
     @outboxes.tell_everyone(edit tx, "{name} sits down. {@seating()}")
   } else {
     // Otherwise eight idle clients could keep everyone else from ever playing.
     @begin(edit tx, "{name} takes the last seat, and the game starts.")
   }
+}
+
+// The seat's old connection may still seem to be open, so this takes over from it. A wrong key ends
+// the connection.
+pub fn Room.rejoin(edit self, edit tx: Tx, client: Client, key: Str) {
+  if @seat_of(client) is not none { fail Refusal.already_seated }
+  at = @seats.find_where(seat => seat.key is some(own) and sha256.constant_time_eq(own, key))
+    else return @outboxes.dismiss(edit tx, client, "That key doesn't fit any seat. Goodbye.\n")
+
+  if replace(edit @seats[at].client, client) is some(previous) {
+    @outboxes.dismiss(edit tx, previous, "You've rejoined from somewhere else. Goodbye.\n")
+  }
+
+  @outboxes.tell_everyone(edit tx, "{@seats[at].name} is back.\n")
 }
 
 pub fn Room.start(edit self, edit tx: Tx, client: Client) {
@@ -97,6 +125,11 @@ fn Room.begin(edit self, edit tx: Tx, news: Str) {
 }
 
 pub fn Room.play(edit self, edit tx: Tx, list: WordList, client: Client, move: Move) {
+  // Only the connection that holds the seat whose turn it is can move.
+  claim if succeeds {
+    old @game is some(before) and (old @seats)[before.turn].client == client
+  }
+
   var game = copy (@game_in_play() else fail Refusal.no_game)
   at = @seat_of(client) else fail Refusal.not_seated
   paid_before = game.ledger.paid.size
@@ -136,6 +169,7 @@ fn Room.vacate(edit self, edit tx: Tx, at: Size) {
 fn Room.retire(edit self, edit tx: Tx, take game: Game, at: Size, news: Str) {
   game.retire(at)
   @seats[at].client = none
+  @seats[at].key = none
   @publish(edit tx, game, news)
 }
 
