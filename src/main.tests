@@ -1,7 +1,7 @@
 // These tests run the real main on a simulated network and clock, so a wait takes no time and a
 // race can be repeated.
 import tasks
-import server/scenarios { checkpoint, close, send_sigterm, wait, write_bytes }
+import server/scenarios { checkpoint, close, send_sigterm, wait, write_bytes, write_bytes_until }
 
 fn with_server(scenario: fn()) {
   scenarios.run(
@@ -275,5 +275,16 @@ test "a key is no use once its player is out" with scenarios {
     _ = send("bob", "join bob\n")
     _ = send("cy", "join cy\nstart\n")
     expect send("ann", "leave\n{rejoin}").ends_with("That key doesn't fit any seat. Goodbye.\n")
+  })
+}
+
+test "a flood is slowed down, so that it doesn't push anyone else out" with scenarios {
+  with_server(() => {
+    catch_up(["ann", "eve"])
+    flood = "join eve\nleave\n".repeat(2000)
+    _ = write_bytes_until("eve", flood, 1s, reply => reply.bytes().size > 0)
+    news = write_bytes_until("ann", "", 1s, reply => reply.is_closed())
+    expect not news.is_closed()
+    expect 100 <= news.bytes().utf8_lossy().count("eve sits down") <= 130
   })
 }

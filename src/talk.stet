@@ -1,5 +1,6 @@
 // Handles one connection: it carries out each line, and sends whatever is in the client's outbox.
 import net
+import rate_limit
 import shared_state { Tx }
 import tasks
 import server/listener
@@ -12,6 +13,10 @@ import ./view
 import ./words { WordList }
 
 const max_line_size = 256
+
+// Many commands are announced to everyone, so a flood of them would overflow other people's
+// outboxes.
+const pace = rate_limit.BucketLimit { n: 20, per: 1s, burst: 200 }
 
 pub const options: listener.Options = listener.Options {
   shutdown_timeout: 4s,
@@ -32,6 +37,7 @@ fn disconnect(client: Client) {
 
 pub fn handle_connection(edit connection: listener.Connection, list: WordList) {
   visit = Visit { client: shared_state.change(Shared, (room, tx) => room.connect(edit tx)) }
+  var allowance = rate_limit.Bucket.full(pace, Clock.monotonic())
   loop {
     outbox = shared_state.change(Shared, (room, _) => room.outboxes.collect(visit.client))
     connection.send(outbox.text)
@@ -43,6 +49,11 @@ pub fn handle_connection(edit connection: listener.Connection, list: WordList) {
       outboxes.wake_key(visit.client),
       () => shared_state.read(Shared, room => room.outboxes.has_output(visit.client)),
     ) else continue
+
+    while allowance.try_take(pace, Clock.monotonic()) is :wait(delay) {
+      connection.flush()
+      if tasks.sleep(delay) is not :woke { return }
+    }
 
     if not line.trim().is_empty() { answer(visit.client, line, list) }
   }
