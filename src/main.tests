@@ -288,3 +288,19 @@ test "a flood is slowed down, so that it doesn't push anyone else out" with scen
     expect 100 <= news.bytes().utf8_lossy().count("eve sits down") <= 130
   })
 }
+
+test "a player who stops reading delays nobody else" with scenarios {
+  with_server(() => {
+    start_game(["ann", "bob", "cy"])
+
+    // Cy reads the first burst of replies. The rest are more than the network will hold.
+    _ = write_bytes_until("cy", "help\n".repeat(400), 1ms, _ => true)
+    wait(10s)
+    expect send("ann", "pass\n").ends_with("bob to move.\n")
+    expect send("bob", "owl a1 up\n").ends_with("cy to move.\n")
+    wait(100s)
+    expect receive("bob") == "cy has lost the connection.\n"
+    wait(81s)
+    expect receive("bob").ends_with("ann to move.\n")
+  })
+}
