@@ -1,6 +1,6 @@
 // What each client has yet to be sent. Only a client's own task writes to its socket, so its
 // messages stay in order, and one that reads slowly delays nobody else.
-import shared_state { Table, Tx, Visitor }
+import shared_state { Queue, Table, Tx, Visitor }
 import tasks
 
 const max_backlog = 64 << 10  // A client that falls further behind than this is disconnected.
@@ -9,14 +9,22 @@ const output_added = tasks.Notify.new()
 // Stands for one connection, and is never used again.
 pub type Client = distinct Int
 
+// A change copies each outbox that it adds to, in the memory of the client who made it. A Queue of
+// frozen messages keeps that cheap, however many others have fallen behind.
+data Outbox { messages: Queue<Frozen<Text>> = Queue(), bytes: Int = 0, is_last: Bool = false }
+
 // If `is_last` is set, the connection ends once the text is sent.
-pub data Outbox { text: Text = "", is_last: Bool = false }
+pub data Delivery { text: Text, is_last: Bool = false }
 
 pub type Outboxes { boxes: Table<Client, Outbox> = Table(), opened: Int = 0 }
 
 pub fn Outboxes.new() -> Outboxes { Outboxes {} }
 
-pub fn Outboxes.visit(edit self, edit visitor: Visitor) { @boxes.visit(edit visitor) }
+pub fn Outboxes.visit(edit self, edit visitor: Visitor) {
+  @boxes.visit_with_rows(edit visitor, Outbox.visit)
+}
+
+fn Outbox.visit(edit self, edit visitor: Visitor) { @messages.visit(edit visitor) }
 
 // The client's task is woken with this whenever it has something to send.
 pub fn wake_key(client: Client) -> tasks.Notify { output_added.derive(Int(client)) }
@@ -29,23 +37,37 @@ pub fn Outboxes.open(edit self) -> Client {
 
 pub fn Outboxes.close(edit self, client: Client) { @boxes.remove(client) }
 
-pub fn Outboxes.has_output(self, client: Client) -> Bool { @boxes.at(client).text != "" }
+pub fn Outboxes.has_output(self, client: Client) -> Bool { @boxes.at(client).bytes > 0 }
 
-pub fn Outboxes.collect(edit self, client: Client) -> Outbox {
-  replace(edit @boxes.at_to_edit(client), Outbox {})
+pub fn Outboxes.collect(edit self, client: Client) -> Delivery {
+  var outbox = replace(edit @boxes.at_to_edit(client), Outbox {}), text = ""
+  while outbox.messages.pop_front() is some(message) { text.add(message) }
+  Delivery { text, is_last: outbox.is_last }
 }
 
 // Only the backlog counts toward the limit, so that one long reply doesn't end a connection.
-pub fn Outboxes.tell(edit self, edit tx: Tx, client: Client, text: Str) {
+fn Outboxes.post(edit self, edit tx: Tx, client: Client, message: Frozen<Text>) {
   if @boxes.at(client).is_last { return }
   edit outbox = @boxes.at_to_edit(client)
-  outbox.is_last = outbox.text.size > max_backlog
-  outbox.text.add(if outbox.is_last { "You fell too far behind. Goodbye.\n" } else { text })
+  outbox.is_last = outbox.bytes > max_backlog
+  sent = if outbox.is_last {
+    Frozen.of(Text("You fell too far behind. Goodbye.\n"))
+  } else {
+    message
+  }
+
+  outbox.bytes += sent.size
+  outbox.messages.push_back(sent)
   tx.wake_all(wake_key(client))
 }
 
-pub fn Outboxes.tell_everyone(edit self, edit tx: Tx, text: Str) {
-  for client in @boxes.keys() { @tell(edit tx, client, text) }
+pub fn Outboxes.tell(edit self, edit tx: Tx, client: Client, take text: Text) {
+  @post(edit tx, client, Frozen.of(text))
+}
+
+pub fn Outboxes.tell_everyone(edit self, edit tx: Tx, take text: Text) {
+  message = Frozen.of(text)
+  for client in @boxes.keys() { @post(edit tx, client, message) }
 }
 
 // Sends this, and then ends the connection.

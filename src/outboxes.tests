@@ -5,11 +5,11 @@ test "a client that falls far behind is cut off, and the others miss nothing" {
   page = "x".repeat(40_000)
   for _ in 0..5 {
     outboxes.tell_everyone(edit tx, page)
-    expect outboxes.collect(quick) == Outbox { text: page }
+    expect outboxes.collect(quick) == Delivery { text: page }
   }
 
   expect outboxes.collect(slow)
-    == Outbox { text: "{page}{page}You fell too far behind. Goodbye.\n", is_last: true }
+    == Delivery { text: "{page}{page}You fell too far behind. Goodbye.\n", is_last: true }
 }
 
 test "one long reply isn't a backlog" {

@@ -39,9 +39,9 @@ pub fn handle_connection(edit connection: listener.Connection, list: WordList) {
   visit = Visit { client: shared_state.change(Shared, (room, tx) => room.connect(edit tx)) }
   var allowance = rate_limit.Bucket.full(pace, Clock.monotonic())
   loop {
-    outbox = shared_state.change(Shared, (room, _) => room.outboxes.collect(visit.client))
-    connection.send(outbox.text)
-    if outbox.is_last { return }
+    delivery = shared_state.change(Shared, (room, _) => room.outboxes.collect(visit.client))
+    connection.send(delivery.text)
+    if delivery.is_last { return }
 
     connection.mark_idle()
     line = connection.read_line_or(
