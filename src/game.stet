@@ -116,7 +116,8 @@ pub fn Game.play(edit self, list: WordList, player: Size, move: Move) {
 
 // Takes a player out of the game. Their owls stay on the grid, and go on reading.
 pub fn Game.retire(edit self, player: Size) {
-  require @ending() is none, player < @players.size
+  proved require @ending() is none
+  require player < @players.size
 
   @players[player].status = :out
   if player == @turn { @turn = next_player(@players, player) }

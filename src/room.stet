@@ -167,6 +167,8 @@ fn Room.vacate(edit self, edit tx: Tx, at: Size) {
 }
 
 fn Room.retire(edit self, edit tx: Tx, take game: Game, at: Size, news: Str) {
+  proved require game.ending() is none
+
   game.retire(at)
   @seats[at].client = none
   @seats[at].key = none
