@@ -25,3 +25,22 @@ SPEC.md leaves these open. Each says what the program does until the owner decid
 5. Nobody moves out of turn, covers a tile or takes over an owl, and a refused move changes nothing.
 6. Nobody else can play from my seat.
 7. A player who goes quiet, drops out or stops reading can't hold up the game for good.
+
+## Other rules
+- Play goes in the order in which players joined. Any seated player can start the game, and it
+  starts by itself when the eighth sits down. Nobody can join a game that's on.
+- When a game ends, all its seats are freed. Its board can be looked at until the next one starts.
+- A name is 1 to 16 letters. Case doesn't matter in names, commands or the word list.
+- An entry in the word list with anything but the letters A to Z is skipped, and the log says how
+  many were. Every other entry counts, even a single letter. A list with no usable word is refused.
+- An owl can be turned to any of the three other directions in one move.
+- A turn that runs out counts as a pass. A player who misses two in a row is out.
+- A player who is out, by `leave` or by the clock, can't win. Their owls stay, and a word that one of
+  those reads is still paid to them. Players with equal best scores share the win.
+- Before a game, `quit` or a lost connection frees the seat. During one, the seat is kept and its
+  clock runs. `rejoin`, with the key that `join` sent, takes it back and ends its old connection.
+- A refused command gets a line that begins with "No:". A wrong key, or a line of over 256 bytes,
+  ends the connection.
+- The server takes 1,000 connections. After a burst of 200 lines, each is slowed to 20 a second. One
+  is dropped if it falls 64 KB behind, takes nothing that it's sent for a minute, or stops for ten
+  minutes partway through a line.
