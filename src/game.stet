@@ -44,8 +44,22 @@ pub fn Game.new(side: Side, names: [Text]) -> Game {
   }
 }
 
+// Says that two different players are still in.
+spec fn has_rivals(players: [Player]) -> Bool {
+  any at, player in players {
+    player.status is not :out and any other in 0..at { players[other].status is not :out }
+  }
+}
+
 // Returns none while the game is on.
 pub fn Game.ending(self) -> Ending? {
+  claim (result == :one_player_left) == not has_rivals(@players)
+  claim (result == :grid_full) == (has_rivals(@players) and @grid.is_full())
+  claim (result is none)
+    == (has_rivals(@players)
+      and not @grid.is_full()
+      and any player in @players { player.status is :playing })
+
   if @players.count(player => player.status is not :out) < min_players { return :one_player_left }
   if @grid.is_full() { return :grid_full }
   if @players.all(player => player.status is not :playing) { return :everyone_passed }
@@ -82,6 +96,22 @@ spec fn shows_move(before: Grid, after: Grid, player: Size, move: Move, square: 
   }
 }
 
+// Says that a pass counts for its own player alone, that any other move wipes out every pass, and
+// that no move puts a player out or brings one back.
+spec fn counts_passes(before: [Player], after: [Player], player: Size, move: Move) -> Bool {
+  after.size == before.size and every at, was in before {
+    if was.status is :out {
+      after[at].status is :out
+    } else if move is not :pass {
+      after[at].status is :playing
+    } else if at == player {
+      after[at].status is :passed
+    } else {
+      after[at].status == was.status
+    }
+  }
+}
+
 pub fn Game.play(edit self, list: WordList, player: Size, move: Move) {
   claim succeeds == ((old self).ending() is none and player == old @turn and fits(move, old @grid))
   claim if fails { identical(self, old self) }
@@ -92,6 +122,11 @@ pub fn Game.play(edit self, list: WordList, player: Size, move: Move) {
 
   claim if succeeds { is_settled(old @ledger, @ledger, @grid, list) }
   claim if succeeds { is_next(@players, player, @turn) }
+  claim if succeeds { counts_passes(old @players, @players, player, move) }
+
+  // Nobody moves twice running, and a move that changes the grid can be answered if there's room.
+  claim if succeeds { @turn != player }
+  claim if succeeds and move is not :pass and not @grid.is_full() { @ending() is none }
 
   if @ending() is not none { fail Refusal.game_over }
   if player != @turn { fail Refusal.not_your_turn }
@@ -142,10 +177,39 @@ fn next_player(players: [Player], from: Size) -> Size {
   players.find_where(player => player.status is not :out) else panic("somebody is still in")
 }
 
+spec fn is_leader(game: Game, at: Size) -> Bool {
+  at < game.players.size
+    and game.players[at].status is not :out
+    and every other, rival in game.players {
+      rival.status is :out or game.ledger.score(other) <= game.ledger.score(at)
+    }
+}
+
 // Returns the players who are still in and have the best score among those.
 pub fn Game.leaders(self) -> List<Size> {
+  claim every at: Size { result.has(at) == is_leader(self, at) }
+
+  // Somebody always wins, and nobody is named twice.
+  claim not result.is_empty()
+  claim every at in 1..result.size { result[at - 1] < result[at] }
+
   var leaders = List<Size>(), best = 0
   for at, player in @players {
+    invariant every other in 0..at {
+      @players[other].status is :out or @ledger.score(other) <= best
+    }
+
+    invariant every other: Size {
+      leaders.has(other)
+        == (other < at and @players[other].status is not :out and @ledger.score(other) == best)
+    }
+
+    invariant if leaders.is_empty() {
+      best == 0 and every other in 0..at { @players[other].status is :out }
+    } else {
+      leaders.has(leaders[0])
+    }
+
     score = @ledger.score(at)
     if player.status is :out or score < best { continue }
     if score > best { leaders.clear() }

@@ -1,4 +1,6 @@
 // The shared grid, and what an owl on it can see.
+part proofs/grid
+
 import ./words { Letter }
 
 pub const max_side = 26  // A column is named by one letter.
@@ -36,7 +38,12 @@ pub fn Grid.has_square(self, square: Square) -> Bool {
   square.column < @side and square.row < @side
 }
 
-pub fn Grid.is_full(self) -> Bool { @tiles.size == @side * @side }
+pub fn Grid.is_full(self) -> Bool {
+  claim result == every square: Square { not @has_square(square) or @tiles.has(square) }
+
+  proof count_tiles(self)
+  @tiles.size == @side * @side
+}
 
 pub fn Grid.place(edit self, square: Square, tile: Tile) fails Refusal {
   claim succeeds == (@has_square(square) and not (old @tiles).has(square))

@@ -54,3 +54,15 @@ test "the status names the player to move, or the winners" {
   expect status(won) == "Game over: everyone passed. bob wins.\n"
   expect status(drawn) == "Game over: everyone passed. ann and bob share the win.\n"
 }
+
+test "the status says why a game ended" {
+  var full = Game.new(3, ["ann", "bob"]), deserted = Game.new(3, ["ann", "bob"])
+  for at in 0..9 {
+    full.play(list, full.turn, :letter(Square { column: at % 3, row: at / 3 }, 'x'))
+  }
+
+  deserted.retire(0)
+  expect status(full) == "Game over: the grid is full. ann and bob share the win.\n"
+  expect status(deserted) == "Game over: only one player is left. bob wins.\n"
+  expect readings(full) == "There are no owls yet.\n"
+}
