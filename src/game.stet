@@ -25,6 +25,7 @@ pub type Game {
   pub readonly players: List<Player>,
   pub readonly turn: Size,
 }
+  claim min_players <= @players.size <= max_players
   claim @turn < @players.size
 
   // The turn never rests with a player who has left.
@@ -33,8 +34,22 @@ pub type Game {
   // Points are never taken back.
   claim every method { @ledger.paid.starts_with((old @ledger).paid) }
 
+  // The players keep their places, and one who is out stays out.
+  claim every method {
+    @players.size == (old @players).size and every at, was in old @players {
+      @players[at].name == was.name and (was.status is not :out or @players[at].status is :out)
+    }
+  }
+
+  // A result is final.
+  claim every method { (old self).ending() is none or identical(self, old self) }
+
 pub fn Game.new(side: Side, names: [Text]) -> Game {
   require min_players <= names.size <= max_players
+  claim result.grid.side == side and result.grid.tiles.is_empty() and result.ledger.paid.is_empty()
+  claim result.players.size == names.size and result.turn == 0
+  claim every at, name in names { result.players[at] == Player { name, status: :playing } }
+  claim result.ending() is none
 
   Game {
     grid: Grid.new(side),
@@ -153,6 +168,10 @@ pub fn Game.play(edit self, list: WordList, player: Size, move: Move) {
 pub fn Game.retire(edit self, player: Size) {
   proved require @ending() is none
   require player < @players.size
+  claim identical(@grid, old @grid) and identical(@ledger, old @ledger)
+  claim @players[player].status is :out
+  claim every at, was in old @players { at == player or @players[at] == was }
+  claim if player == old @turn { is_next(@players, player, @turn) } else { @turn == old @turn }
 
   @players[player].status = :out
   if player == @turn { @turn = next_player(@players, player) }

@@ -73,3 +73,23 @@ test "a player who leaves is skipped, and can't win even with the best score" {
   expect game.ending() == :one_player_left
   expect game.leaders() == [2]
 }
+
+test "the turn moves on if its player leaves, and stays put if somebody else does" {
+  var game = Game.new(3, ["ann", "bob", "cy", "di", "ed"])
+  game.spell("ab")
+  game.retire(3)
+  game.retire(0)
+  expect game.turn == 2
+  game.retire(2)
+  expect game.turn == 4
+  expect game.ending() is none
+}
+
+test "the game ends if the only player who hasn't passed leaves" {
+  var game = Game.new(3, ["ann", "bob", "cy"])
+  game.move(:pass)
+  game.move(:pass)
+  game.retire(2)
+  expect game.ending() == :everyone_passed
+  expect game.leaders() == [0, 1]
+}
