@@ -1,6 +1,6 @@
 // One game: whose turn it is, what a move does, and who wins.
 import ./grid { Facing, Grid, Side, Square, Tile }
-import ./scoring { Ledger, is_settled }
+import ./scoring { Ledger, is_settled, pays_oldest_owls }
 import ./words { Letter, WordList }
 
 pub const min_players = 2
@@ -33,6 +33,9 @@ pub type Game {
 
   // Points are never taken back.
   claim every method { @ledger.paid.starts_with((old @ledger).paid) }
+
+  // Tiles stay in the order in which they were placed, which decides a tie between owls.
+  claim every method { @grid.tiles.keys().starts_with((old @grid).tiles.keys()) }
 
   // The players keep their places, and one who is out stays out.
   claim every method {
@@ -136,6 +139,7 @@ pub fn Game.play(edit self, list: WordList, player: Size, move: Move) {
   }
 
   claim if succeeds { is_settled(old @ledger, @ledger, @grid, list) }
+  claim if succeeds { pays_oldest_owls(old @ledger, @ledger, @grid, list) }
   claim if succeeds { is_next(@players, player, @turn) }
   claim if succeeds { counts_passes(old @players, @players, player, move) }
 

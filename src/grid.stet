@@ -48,6 +48,7 @@ pub fn Grid.is_full(self) -> Bool {
 pub fn Grid.place(edit self, square: Square, tile: Tile) fails Refusal {
   claim succeeds == (@has_square(square) and not (old @tiles).has(square))
   claim if fails { identical(self, old self) } else { @tiles.get(square) == tile }
+  claim if succeeds { @tiles.keys() == (old @tiles).keys() + [square] }
   claim every other: Square {
     other == square or @tiles.get(other) == (old @tiles).get(other)
   }
@@ -60,6 +61,7 @@ pub fn Grid.place(edit self, square: Square, tile: Tile) fails Refusal {
 pub fn Grid.turn_owl(edit self, square: Square, facing: Facing) fails Refusal {
   claim succeeds == ((old @tiles).get(square) is some(:owl(_, was)) and was != facing)
   claim if fails { identical(self, old self) }
+  claim @tiles.keys() == (old @tiles).keys()  // An owl that's turned keeps its age.
   claim if succeeds and (old @tiles).get(square) is some(:owl(owner, _)) {
     @tiles.get(square) == Tile.owl(owner, facing)
   }

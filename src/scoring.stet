@@ -68,6 +68,7 @@ pub fn Ledger.has_paid(self, find: Find) -> Bool {
 // in which they were placed, which decides a tie.
 pub fn Ledger.settle(edit self, grid: Grid, list: WordList) {
   claim is_settled(old self, self, grid, list)
+  claim pays_oldest_owls(old self, self, grid, list)
 
   for square, _ in grid.tiles {
     find = find_word(grid, list, square) else continue
@@ -87,6 +88,22 @@ pub spec fn is_settled(before: Ledger, after: Ledger, grid: Grid, list: WordList
         any paid in after.paid { is_repeat(paid, find) }
       }
     }
+}
+
+// Says that no new payment went to an owl if an older one finds the same word on the same squares.
+pub spec fn pays_oldest_owls(before: Ledger, after: Ledger, grid: Grid, list: WordList) -> Bool {
+  squares = grid.tiles.keys()
+  every at in before.paid.size..after.paid.size {
+    every age, square in squares {
+      if square == after.paid[at].owl {
+        every older in 0..age {
+          if find_word(grid, list, squares[older]) is some(find) {
+            not is_repeat(find, after.paid[at])
+          }
+        }
+      }
+    }
+  }
 }
 
 pub fn Ledger.score(self, player: Size) -> Int {
