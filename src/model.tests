@@ -1,13 +1,14 @@
 // Plays random games against a plain model that's written from SPEC.md, and shares no code with the
 // rules. The grid and the alphabet are tiny, so that words, ties and repeats come up all the time.
 import random
-import ./game { Game, Move }
+import ./game { Ending, Game, Move, Refusal }
 import ./grid { Facing, Square }
 import ./words
 
 const side = 5
-const player_count = 3
+const names: List<Text> = ["ann", "bob", "cy", "di", "ed", "flo", "gus", "hal"]
 const listed: List<Text> = ["b", "ab", "ba", "aa", "aab", "aba", "bab", "abba", "baab", "aaab"]
+const list = words.parse(listed.join("\n"))
 
 data ModelOwl { x: Int, y: Int, owner: Int, facing: Facing }
 
@@ -15,8 +16,29 @@ type Model {
   letters: Map<(Int, Int), Text> = Map(),
   owls: List<ModelOwl> = [],
   paid: Set<(Text, List<(Int, Int)>)> = Set(),
-  scores: List<Int> = [0, 0, 0],
-  turn: Int = 0,
+  scores: List<Int>,
+  // The players who are still in. Whoever has moved goes to the back.
+  line: List<Int>,
+  // Who has passed since the grid last changed.
+  passed: Set<Int> = Set(),
+}
+
+fn Model.new(player_count: Size) -> Model {
+  Model { scores: List.filled(player_count, 0), line: List.filled_by(player_count, at => at) }
+}
+
+fn Model.turn(self) -> Int { @line[0] }
+
+fn Model.ending(self) -> Ending? {
+  if @line.size == 1 { return :one_player_left }
+  if @letters.size + @owls.size == side * side { return :grid_full }
+  if @passed.has_all(Set.of(@line)) { return :everyone_passed }
+  none
+}
+
+fn Model.winners(self) -> List<Int> {
+  best = @line.map(player => @scores[player]).max()
+  @line.filter(player => @scores[player] == best).sorted()
 }
 
 // Returns false if the move isn't allowed.
@@ -28,7 +50,7 @@ fn Model.play(edit self, move: Move) -> Bool {
     }
     :owl(square, facing) => {
       if not @is_free(square) { return false }
-      @owls.push(ModelOwl { x: square.column, y: square.row, owner: @turn, facing })
+      @owls.push(ModelOwl { x: square.column, y: square.row, owner: @turn(), facing })
     }
     :turn(square, facing) => {
       at = @owls.find_where(owl => (owl.x, owl.y) == (square.column, square.row)) else return false
@@ -43,7 +65,9 @@ fn Model.play(edit self, move: Move) -> Bool {
     if @paid.add((word, squares.sorted())) { @scores[owl.owner] += word.size }
   }
 
-  @turn = (@turn + 1) % player_count
+  mover = @line.remove(0)
+  @line.push(mover)
+  if move is :pass { @passed.add(mover) } else { @passed = Set() }
   true
 }
 
@@ -85,24 +109,49 @@ fn random_move(edit rng: random.Rng) -> Move {
   }
 }
 
-test "whole games agree with the model" (seed: Int) {
-  list = words.parse(listed.join("\n"))
-  var rng = random.new(seed), model = Model {}, game = Game.new(side, ["ann", "bob", "cy"])
-  while model.letters.size + model.owls.size < side * side {
-    expect game.ending() is none
-    move = random_move(edit rng)
-    is_accepted = {
-      game.play(list, model.turn, move)
-      true
-    } catch _ {
-      false
-    }
-
-    expect is_accepted == model.play(move)
-    expect game.turn == model.turn
-    expect List.filled_by(player_count, player => game.ledger.score(player)) == model.scores
+// Makes a move in both, and checks that they still agree.
+fn play_both(edit game: Game, edit model: Model, move: Move) {
+  is_accepted = {
+    game.play(list, model.turn(), move)
+    true
+  } catch _ {
+    false
   }
 
+  expect is_accepted == model.play(move)
+  expect_agreement(game, model)
+}
+
+fn expect_agreement(game: Game, model: Model) {
+  expect game.turn == model.turn()
+  expect List.filled_by(game.players.size, player => game.ledger.score(player)) == model.scores
+  expect game.ending() == model.ending()
+  expect game.leaders() == model.winners()
+}
+
+test "whole games agree with the model" (seed: Int) {
+  var rng = random.new(seed), model = Model(3), game = Game.new(side, names[..3])
+  while model.ending() is none { play_both(edit game, edit model, random_move(edit rng)) }
   expect game.ending() == :grid_full
-  expect game.leaders() == [0, 1, 2].filter(player => model.scores[player] == model.scores.max())
+}
+
+// Passes come in runs, or a large table would never all pass in a row.
+test "games in which players pass and leave agree with the model" (seed: Int) {
+  var rng = random.new(seed), passes_to_come = 0
+  player_count = 2 + rng.below(7)
+  var model = Model(player_count), game = Game.new(side, names[..player_count])
+  while model.ending() is none {
+    if rng.below(40) == 0 { passes_to_come = 1 + rng.below(model.line.size) }
+    if rng.below(if passes_to_come > 0 { 8 } else { 150 }) == 0 {
+      game.retire(model.line.remove(rng.below(model.line.size)))
+      expect_agreement(game, model)
+    } else if passes_to_come > 0 {
+      passes_to_come -= 1
+      play_both(edit game, edit model, :pass)
+    } else {
+      play_both(edit game, edit model, random_move(edit rng))
+    }
+  }
+
+  expect game.play(list, game.turn, :pass) fails Refusal.game_over
 }
