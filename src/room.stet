@@ -25,13 +25,48 @@ pub type Room {
   side: Side,
   turn_time: Duration,
   pub outboxes: Outboxes = Outboxes.new(),
-  // During a game, there's a seat for each of its players, in the same order.
   seats: List<Seat> = [],
   // A game stays here after it ends, for people to look at. It's frozen because every change to
   // the room would copy it otherwise.
   game: Frozen<Game>? = none,
-  // When the turn runs out, if a game is on.
+  // When the turn runs out.
   deadline: MonotonicTime? = none,
+}
+  claim are_separate(@seats)
+  claim if @game is some(game) and game.ending() is none {
+    @deadline is not none and seats_match(@seats, game)
+  } else {
+    @deadline is none and @seats.size < max_players and are_waiting(@seats)
+  }
+
+// Says that no name and no connection has two seats.
+spec fn are_separate(seats: [Seat]) -> Bool {
+  every at, seat in seats {
+    every other in 0..at {
+      seats[other].name != seat.name and (seat.client is none or seats[other].client != seat.client)
+    }
+  }
+}
+
+// Says that there's a seat for each player, in the same order. One who is still in can always come
+// back to it, and one who is out never can.
+spec fn seats_match(seats: [Seat], game: Game) -> Bool {
+  seats.size == game.players.size and every at, player in game.players {
+    seat = seats[at]
+    seat.name == player.name
+      and if player.status is :out {
+        seat.key is none and seat.client is none
+      } else {
+        seat.key is not none
+      }
+  }
+}
+
+// Says that everyone in these seats is here, and has nothing left over from an earlier game.
+spec fn are_waiting(seats: [Seat]) -> Bool {
+  every seat in seats {
+    seat.client is not none and seat.key is not none and not seat.missed_last_turn
+  }
 }
 
 pub table Refusal | advice: Str {
@@ -88,13 +123,14 @@ pub fn Room.join(edit self, edit tx: Tx, client: Client, name: Name) {
   if @is_playing() { fail Refusal.game_is_on }
   if @seats.any(seat => seat.name == name) { fail Refusal.name_taken }
   key = codec.hex(Random.bytes(16))
-  @seats.push(Seat { name, client, key })
+  seats = @seats + [Seat { name, client, key }]
   @outboxes.tell(edit tx, client, "If you're cut off in a game, come back and type: rejoin {key}\n")
-  if @seats.size < max_players {
+  if seats.size < max_players {
+    @seats = seats
     @outboxes.tell_everyone(edit tx, "{name} sits down. {@seating()}")
   } else {
     // Otherwise eight idle clients could keep everyone else from ever playing.
-    @begin(edit tx, "{name} takes the last seat, and the game starts.")
+    @begin(edit tx, seats, "{name} takes the last seat, and the game starts.")
   }
 }
 
@@ -116,12 +152,17 @@ pub fn Room.start(edit self, edit tx: Tx, client: Client) {
   if @is_playing() { fail Refusal.game_is_on }
   at = @seat_of(client) else fail Refusal.not_seated
   if @seats.size < min_players { fail Refusal.too_few_players }
-  @begin(edit tx, "{@seats[at].name} starts the game.")
+  @begin(edit tx, @seats, "{@seats[at].name} starts the game.")
 }
 
-fn Room.begin(edit self, edit tx: Tx, news: Str) {
-  game = Game.new(@side, @seats.map(seat => Text(seat.name)))
-  @publish(edit tx, game, "{news} Each turn may take {@turn_time}.\n")
+fn Room.begin(edit self, edit tx: Tx, take seats: List<Seat>, news: Str) {
+  proved require not @is_playing()
+  proved require min_players <= seats.size <= max_players
+    and are_separate(seats)
+    and are_waiting(seats)
+
+  game = Game.new(@side, seats.map(seat => Text(seat.name)))
+  @publish(edit tx, game, seats, "{news} Each turn may take {@turn_time}.\n")
 }
 
 pub fn Room.play(edit self, edit tx: Tx, list: WordList, client: Client, move: Move) {
@@ -136,7 +177,7 @@ pub fn Room.play(edit self, edit tx: Tx, list: WordList, client: Client, move: M
   game.play(list, at, move)
   @seats[at].missed_last_turn = false
   payments = view.payments(game, game.ledger.paid[paid_before..])
-  @publish(edit tx, game, view.move(@seats[at].name, move) + payments)
+  @publish(edit tx, game, @seats, view.move(@seats[at].name, move) + payments)
 }
 
 // A turn that has run out counts as a pass. A player who misses two in a row is out.
@@ -145,12 +186,12 @@ pub fn Room.enforce_deadline(edit self, edit tx: Tx, list: WordList) {
   var game = copy (@game_in_play() else panic("only a game in play has a deadline"))
   at = game.turn
   if @seats[at].missed_last_turn {
-    return @retire(edit tx, game, at, "{@seats[at].name} runs out of time again, and is out.\n")
+    return @retire(edit tx, at, "{@seats[at].name} runs out of time again, and is out.\n")
   }
 
   game.play(list, at, :pass) catch _ { panic("the player to move can always pass") }
   @seats[at].missed_last_turn = true
-  @publish(edit tx, game, "{@seats[at].name} runs out of time, and passes.\n")
+  @publish(edit tx, game, @seats, "{@seats[at].name} runs out of time, and passes.\n")
 }
 
 pub fn Room.leave(edit self, edit tx: Tx, client: Client) {
@@ -158,32 +199,40 @@ pub fn Room.leave(edit self, edit tx: Tx, client: Client) {
 }
 
 fn Room.vacate(edit self, edit tx: Tx, at: Size) {
-  if @game_in_play() is some(game) {
-    @retire(edit tx, game, at, "{@seats[at].name} leaves the game.\n")
+  proved require at < @seats.size
+
+  if @is_playing() {
+    @retire(edit tx, at, "{@seats[at].name} leaves the game.\n")
   } else {
     seat = @seats.remove(at)
     @outboxes.tell_everyone(edit tx, "{seat.name} leaves. {@seating()}")
   }
 }
 
-fn Room.retire(edit self, edit tx: Tx, take game: Game, at: Size, news: Str) {
-  proved require game.ending() is none
+fn Room.retire(edit self, edit tx: Tx, at: Size, news: Str) {
+  proved require @is_playing() and at < @seats.size
 
+  var game = copy (@game_in_play() else panic("a game is on")), seats = copy @seats
   game.retire(at)
-  @seats[at].client = none
-  @seats[at].key = none
-  @publish(edit tx, game, news)
+  seats[at].client = none
+  seats[at].key = none
+  @publish(edit tx, game, seats, news)
 }
 
-// Makes this the room's game, and shows it to everyone. When a game ends, its seats are freed.
-fn Room.publish(edit self, edit tx: Tx, take game: Game, news: Str) {
+// Makes this the room's game, and shows it to everyone. The seats change along with it, so that the
+// two always match. When a game ends, its seats are freed.
+fn Room.publish(edit self, edit tx: Tx, take game: Game, take seats: List<Seat>, news: Str) {
+  proved require are_separate(seats) and seats_match(seats, game)
+
+  is_new_turn = @game_in_play()?.turn != game.turn
   @outboxes.tell_everyone(edit tx, "{news}{view.position(game)}")
   if game.ending() is not none {
     @seats.clear()
     @deadline = none
     @outboxes.tell_everyone(edit tx, "Type join and a name to play again.\n")
-  } else if @game_in_play()?.turn != game.turn {
-    @deadline = Clock.monotonic() + @turn_time
+  } else {
+    @seats = seats
+    if is_new_turn { @deadline = Clock.monotonic() + @turn_time }
   }
 
   @game = Frozen.of(game)
