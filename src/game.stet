@@ -168,14 +168,37 @@ pub fn Game.play(edit self, list: WordList, player: Size, move: Move) {
   @turn = next_player(@players, player)
 }
 
+// Passes for the player whose turn it is. Unlike a move, this can't be refused.
+pub fn Game.skip_turn(edit self) {
+  proved require @ending() is none
+  claim identical(@grid, old @grid) and identical(@ledger, old @ledger)
+  claim counts_passes(old @players, @players, old @turn, :pass)
+  claim is_next(@players, old @turn, @turn) and @turn != old @turn
+
+  @players[@turn].status = :passed
+  @turn = next_player(@players, @turn)
+}
+
+// Says that this player is out, that nobody else's status has changed, and that the turn has moved
+// on only if it was theirs.
+pub spec fn is_retired(before: Game, after: Game, at: Size) -> Bool {
+  at < after.players.size
+    and after.players.size == before.players.size
+    and after.players[at].status is :out
+    and (every other, was in before.players { other == at or after.players[other] == was })
+    and if at == before.turn {
+      is_next(after.players, at, after.turn)
+    } else {
+      after.turn == before.turn
+    }
+}
+
 // Takes a player out of the game. Their owls stay on the grid, and go on reading.
 pub fn Game.retire(edit self, player: Size) {
   proved require @ending() is none
   require player < @players.size
   claim identical(@grid, old @grid) and identical(@ledger, old @ledger)
-  claim @players[player].status is :out
-  claim every at, was in old @players { at == player or @players[at] == was }
-  claim if player == old @turn { is_next(@players, player, @turn) } else { @turn == old @turn }
+  claim is_retired(old self, self, player)
 
   @players[player].status = :out
   if player == @turn { @turn = next_player(@players, player) }

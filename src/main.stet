@@ -32,10 +32,10 @@ fn load_words(file: cli.File) -> WordList {
   list
 }
 
-fn keep_time(list: WordList) {
+fn keep_time() {
   while tasks.sleep(1s) is :woke {
     tasks.isolated(() => {
-      shared_state.change(Shared, (room, tx) => room.enforce_deadline(edit tx, list))
+      shared_state.change(Shared, (room, tx) => room.enforce_deadline(edit tx))
     }) catch why {
       Log.line("the turn clock failed: {why}")
     }
@@ -53,7 +53,7 @@ fn main() {
       port => Console.line("listening on {options.listen.line_with_port(port)}"),
       connection => talk.handle_connection(edit connection, list),
       talk.send_goodbye,
-      background: () => keep_time(list),
+      background: keep_time,
     )
     if not has_listened { tasks.quit(1) }
   }

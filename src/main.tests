@@ -143,6 +143,22 @@ test "a game is played from start to finish, while somebody watches" with scenar
   })
 }
 
+test "board shows the game as it was last announced, even after it has ended" with scenarios {
+  with_server(() => {
+    catch_up(["watcher"])
+    expect send("watcher", each("board\n", "owls\n", "paid\n")) == "No: no game is being played.\n"
+    start_game(["ann", "bob"])
+    news = send("ann", "owl a1 up\n")
+    expect news == "ann puts an owl on a1, facing up.\n{send("ann", "board\n")}"
+
+    catch_up(["bob"])
+    ending = send("bob", "leave\n")
+    _ = send("bob", "join bob\n")
+    expect ending
+      == "bob leaves the game.\n{send("bob", "board\n")}Type join and a name to play again.\n"
+  })
+}
+
 test "only the player whose turn it is can move, and only they hear of a refusal" with scenarios {
   with_server(() => {
     start_game(["ann", "bob"])

@@ -4,7 +4,7 @@ import codec
 import sha256
 import shared_state { SharedState, Tx, Visitor }
 import ./command { Name }
-import ./game { Game, Move, max_players, min_players }
+import ./game { Game, Move, is_retired, max_players, min_players }
 import ./grid { Side }
 import ./outboxes { Client, Outboxes }
 import ./view
@@ -38,6 +38,30 @@ pub type Room {
   } else {
     @deadline is none and @seats.size < max_players and are_waiting(@seats)
   }
+
+  // Only a move changes the tiles or the payments, and a game is kept until the next one starts.
+  claim every method except [play, publish] { keeps_board(old @game, @game, @side) }
+
+  // Connecting, dropping, joining and rejoining don't touch a game that's on, or whose turn it is.
+  claim every method except [play, enforce_deadline, leave, vacate, retire, publish] {
+    if old @game is some(was) and was.ending() is none { identical(@game, old @game) }
+  }
+
+spec fn keeps_board(before: Frozen<Game>?, after: Frozen<Game>?, side: Side) -> Bool {
+  if before is some(was) and was.ending() is none {
+    after is some(game) and identical(game.grid, was.grid) and identical(game.ledger, was.ledger)
+  } else {
+    identical(after, before) or (after is some(game) and is_fresh(game, side))
+  }
+}
+
+spec fn is_fresh(game: Game, side: Side) -> Bool {
+  game.grid.side == side
+    and game.grid.tiles.is_empty()
+    and game.ledger.paid.is_empty()
+    and game.turn == 0
+    and every player in game.players { player.status is :playing }
+}
 
 // Says that no name and no connection has two seats.
 spec fn are_separate(seats: [Seat]) -> Bool {
@@ -86,7 +110,11 @@ pub fn new(side: Side, turn_time: Duration) -> SharedState<Room> {
 
 fn Room.seat_of(self, client: Client) -> Size? { @seats.find_where(seat => seat.client == client) }
 
-pub fn Room.latest_game(self) -> read Game { @game else fail Refusal.no_game }
+pub fn Room.latest_game(self) -> read Game {
+  claim if @game is some(game) { succeeds and identical(result, game) } else { fails }
+
+  @game else fail Refusal.no_game
+}
 
 fn Room.game_in_play(self) -> read Game? {
   if @game is some(game) and game.ending() is none { game } else { none }
@@ -171,6 +199,19 @@ pub fn Room.play(edit self, edit tx: Tx, list: WordList, client: Client, move: M
     old @game is some(before) and (old @seats)[before.turn].client == client
   }
 
+  // Their move is accepted if the game accepts it, and the room keeps and shows what comes of it.
+  claim if (old self).game_in_play() is some(before)
+      and (old @seats)[before.turn].client == client {
+    if after_move(before, list, move) returns after {
+      succeeds and @game is some(game) and identical(game, after)
+    } else {
+      fails
+    }
+  }
+
+  claim if succeeds { @game is some(game) and is_shown(game) }
+  claim if fails { identical(self, old self) }
+
   var game = copy (@game_in_play() else fail Refusal.no_game)
   at = @seat_of(client) else fail Refusal.not_seated
   paid_before = game.ledger.paid.size
@@ -180,8 +221,15 @@ pub fn Room.play(edit self, edit tx: Tx, list: WordList, client: Client, move: M
   @publish(edit tx, game, @seats, view.move(@seats[at].name, move) + payments)
 }
 
+// This is only for the claim above.
+fn after_move(game: Game, list: WordList, move: Move) -> Game {
+  var after = copy game
+  after.play(list, game.turn, move)
+  after
+}
+
 // A turn that has run out counts as a pass. A player who misses two in a row is out.
-pub fn Room.enforce_deadline(edit self, edit tx: Tx, list: WordList) {
+pub fn Room.enforce_deadline(edit self, edit tx: Tx) {
   if Clock.monotonic() < (@deadline else return) { return }
   var game = copy (@game_in_play() else panic("only a game in play has a deadline"))
   at = game.turn
@@ -189,12 +237,20 @@ pub fn Room.enforce_deadline(edit self, edit tx: Tx, list: WordList) {
     return @retire(edit tx, at, "{@seats[at].name} runs out of time again, and is out.\n")
   }
 
-  game.play(list, at, :pass) catch _ { panic("the player to move can always pass") }
+  game.skip_turn()
   @seats[at].missed_last_turn = true
   @publish(edit tx, game, @seats, "{@seats[at].name} runs out of time, and passes.\n")
 }
 
 pub fn Room.leave(edit self, edit tx: Tx, client: Client) {
+  claim succeeds == any seat in old @seats { seat.client == client }
+  claim every seat in @seats { seat.client != client }
+  claim every at, seat in old @seats {
+    if seat.client == client and (old self).game_in_play() is some(before) {
+      @game is some(game) and is_retired(before, game, at) and is_shown(game)
+    }
+  }
+
   @vacate(edit tx, @seat_of(client) else fail Refusal.not_seated)
 }
 
@@ -219,10 +275,17 @@ fn Room.retire(edit self, edit tx: Tx, at: Size, news: Str) {
   @publish(edit tx, game, seats, news)
 }
 
+// Says that a message to everyone ended with this game's board, scores and status.
+spec fn is_shown(game: Game) -> Bool {
+  any Outboxes.tell_everyone(_, _, text) returned _ { text.ends_with(view.position(game)) }
+}
+
 // Makes this the room's game, and shows it to everyone. The seats change along with it, so that the
 // two always match. When a game ends, its seats are freed.
 fn Room.publish(edit self, edit tx: Tx, take game: Game, take seats: List<Seat>, news: Str) {
   proved require are_separate(seats) and seats_match(seats, game)
+  claim @game is some(kept) and identical(kept, game)
+  claim is_shown(game)
 
   is_new_turn = @game_in_play()?.turn != game.turn
   @outboxes.tell_everyone(edit tx, "{news}{view.position(game)}")
