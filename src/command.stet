@@ -1,6 +1,7 @@
 // The commands that a client can type.
 import ./game { Move }
 import ./grid { Coordinate, Facing, Square }
+import ./seat_key { Guess }
 import ./words { Letter }
 
 const max_name_size = 16
@@ -10,7 +11,7 @@ pub type Name = Text where 1 <= it.size <= max_name_size and words.is_spellable(
 
 pub type Command =
   | join(Name)
-  | rejoin(key: Text)
+  | rejoin(Guess)
   | start
   | move(Move)
   | leave
@@ -60,7 +61,7 @@ pub fn parse(line: [u8]) -> Command fails Mistake {
     ["turn", square, facing] => :move(:turn(parse_square(square), parse_facing(facing)))
     ["pass"] => :move(:pass)
     ["join", name] => :join(parse_name(name))
-    ["rejoin", key] => :rejoin(key)
+    ["rejoin", key] => :rejoin(Guess(key))
     ["start"] => :start
     ["leave"] => :leave
     ["board"] => :board

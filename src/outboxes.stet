@@ -17,6 +17,15 @@ data Outbox { messages: Queue<Frozen<Text>> = Queue(), bytes: Int = 0, is_last: 
 pub data Delivery { text: Text, is_last: Bool = false }
 
 pub type Outboxes { boxes: Table<Client, Outbox> = Table(), opened: Int = 0 }
+  claim every client: Client { not @boxes.has(client) or Int(client) <= @opened }
+  claim every method { @opened >= old @opened }
+
+// Says that everybody else's outbox is as it was.
+pub spec fn Outboxes.differ_only_for(self, before: Outboxes, client: Client) -> Bool {
+  every other: Client {
+    other == client or identical(@boxes.get(other), before.boxes.get(other))
+  }
+}
 
 pub fn Outboxes.new() -> Outboxes { Outboxes {} }
 
@@ -30,6 +39,9 @@ fn Outbox.visit(edit self, edit visitor: Visitor) { @messages.visit(edit visitor
 pub fn wake_key(client: Client) -> tasks.Notify { output_added.derive(Int(client)) }
 
 pub fn Outboxes.open(edit self) -> Client {
+  claim Int(result) == @opened > old @opened
+  claim not (old @boxes).has(result) and @differ_only_for(old self, result)
+
   @opened += 1
   @boxes.put(Client(@opened), Outbox {})
   Client(@opened)
@@ -40,6 +52,8 @@ pub fn Outboxes.close(edit self, client: Client) { @boxes.remove(client) }
 pub fn Outboxes.has_output(self, client: Client) -> Bool { @boxes.at(client).bytes > 0 }
 
 pub fn Outboxes.collect(edit self, client: Client) -> Delivery {
+  claim @differ_only_for(old self, client)
+
   var outbox = replace(edit @boxes.at_to_edit(client), Outbox {}), text = ""
   while outbox.messages.pop_front() is some(message) { text.add(message) }
   Delivery { text, is_last: outbox.is_last }
@@ -62,6 +76,8 @@ fn Outboxes.post(edit self, edit tx: Tx, client: Client, message: Frozen<Text>) 
 }
 
 pub fn Outboxes.tell(edit self, edit tx: Tx, client: Client, take text: Text) {
+  claim @differ_only_for(old self, client)
+
   @post(edit tx, client, Frozen.of(text))
 }
 

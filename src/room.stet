@@ -1,12 +1,11 @@
 // The state that all connections share: who is here, who has a seat, and the game. A change runs on
 // a draft, so one that's refused or panics leaves no trace.
-import codec
-import sha256
 import shared_state { SharedState, Tx, Visitor }
 import ./command { Name }
 import ./game { Game, Move, is_retired, max_players, min_players }
 import ./grid { Side }
 import ./outboxes { Client, Outboxes }
+import ./seat_key { Guess, SeatKey }
 import ./view
 import ./words { WordList }
 
@@ -17,7 +16,7 @@ data Seat {
   // The connection that plays from here, unless it has dropped or the player is out.
   client: Client?,
   // Lets the player take the seat from another connection, until they're out.
-  key: Text?,
+  key: SeatKey?,
   missed_last_turn: Bool = false,
 }
 
@@ -150,9 +149,8 @@ pub fn Room.join(edit self, edit tx: Tx, client: Client, name: Name) {
   if @seat_of(client) is not none { fail Refusal.already_seated }
   if @is_playing() { fail Refusal.game_is_on }
   if @seats.any(seat => seat.name == name) { fail Refusal.name_taken }
-  key = codec.hex(Random.bytes(16))
+  key = seat_key.issue(edit @outboxes, edit tx, client)
   seats = @seats + [Seat { name, client, key }]
-  @outboxes.tell(edit tx, client, "If you're cut off in a game, come back and type: rejoin {key}\n")
   if seats.size < max_players {
     @seats = seats
     @outboxes.tell_everyone(edit tx, "{name} sits down. {@seating()}")
@@ -164,9 +162,9 @@ pub fn Room.join(edit self, edit tx: Tx, client: Client, name: Name) {
 
 // The seat's old connection may still seem to be open, so this takes over from it. A wrong key ends
 // the connection.
-pub fn Room.rejoin(edit self, edit tx: Tx, client: Client, key: Str) {
+pub fn Room.rejoin(edit self, edit tx: Tx, client: Client, guess: Guess) {
   if @seat_of(client) is not none { fail Refusal.already_seated }
-  at = @seats.find_where(seat => seat.key is some(own) and sha256.constant_time_eq(own, key))
+  at = @seats.find_where(seat => seat.key is some(key) and key.fits(guess))
     else return @outboxes.dismiss(edit tx, client, "That key doesn't fit any seat. Goodbye.\n")
 
   if replace(edit @seats[at].client, client) is some(previous) {

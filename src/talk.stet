@@ -79,7 +79,7 @@ fn answer(client: Client, line: [u8], list: WordList) {
 fn obey(edit room: Room, edit tx: Tx, client: Client, request: Command, list: WordList) {
   match request {
     :join(name) => room.join(edit tx, client, name)
-    :rejoin(key) => room.rejoin(edit tx, client, key)
+    :rejoin(guess) => room.rejoin(edit tx, client, guess)
     :leave => room.leave(edit tx, client)
     :start => room.start(edit tx, client)
     :move(move) => room.play(edit tx, list, client, move)
