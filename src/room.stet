@@ -20,6 +20,8 @@ data Seat {
   missed_last_turn: Bool = false,
 }
 
+spec fn Seat.opens_to(self, guess: Guess) -> Bool { @key is some(key) and key.fits(guess) }
+
 pub type Room {
   side: Side,
   turn_time: Duration,
@@ -45,6 +47,27 @@ pub type Room {
   claim every method except [play, enforce_deadline, leave, vacate, retire, publish] {
     if old @game is some(was) and was.ending() is none { identical(@game, old @game) }
   }
+
+  // Only a rejoin gives a seat to another connection, and a seat never gets another key.
+  claim every method except [rejoin, begin, publish] { keeps_holders(old @seats, @seats) }
+
+// Seats move up when somebody leaves before a game, so this goes by their names.
+spec fn keeps_holders(before: [Seat], after: [Seat]) -> Bool {
+  every seat in after {
+    every was in before {
+      if seat.name == was.name {
+        (seat.client is none or seat.client == was.client)
+          and (seat.key is none or seat.key == was.key)
+      }
+    }
+  }
+}
+
+// Says that the other connections' seats are as they were, unless the game has just ended.
+pub spec fn Room.spares_others(self, before: Room, client: Client) -> Bool {
+  (before.is_playing() and not @is_playing())
+    or every seat in before.seats { seat.client == client or @seats.has(seat) }
+}
 
 spec fn keeps_board(before: Frozen<Game>?, after: Frozen<Game>?, side: Side) -> Bool {
   if before is some(was) and was.ending() is none {
@@ -138,6 +161,12 @@ pub fn Room.connect(edit self, edit tx: Tx) -> Client {
 
 // During a game, the seat is kept for its player, whose clock goes on running.
 pub fn Room.disconnect(edit self, edit tx: Tx, client: Client) {
+  claim @spares_others(old self, client)
+  claim every seat in @seats { seat.client != client }
+  claim if (old self).is_playing() {
+    every at, was in old @seats { @seats[at].key == was.key }
+  }
+
   @outboxes.close(client)
   at = @seat_of(client) else return
   if not @is_playing() { return @vacate(edit tx, at) }
@@ -146,6 +175,24 @@ pub fn Room.disconnect(edit self, edit tx: Tx, client: Client) {
 }
 
 pub fn Room.join(edit self, edit tx: Tx, client: Client, name: Name) {
+  claim succeeds
+    == (not (old self).is_playing()
+      and every seat in old @seats { seat.client != client and seat.name != name })
+  claim @spares_others(old self, client)
+  claim if succeeds {
+    @seats.size == (old @seats).size + 1
+      and @seats.starts_with(old @seats)
+      and @seats.last() is some(seat)
+      and seat.name == name
+      and seat.client == client
+  }
+
+  // The seat gets a new key, which is sent to this client alone.
+  claim before seat_key.issue(_, _, told) { told == client }
+  claim if succeeds {
+    @seats.last() is some(seat) and any seat_key.issue returned key { seat.key == key }
+  }
+
   if @seat_of(client) is not none { fail Refusal.already_seated }
   if @is_playing() { fail Refusal.game_is_on }
   if @seats.any(seat => seat.name == name) { fail Refusal.name_taken }
@@ -163,6 +210,22 @@ pub fn Room.join(edit self, edit tx: Tx, client: Client, name: Name) {
 // The seat's old connection may still seem to be open, so this takes over from it. A wrong key ends
 // the connection.
 pub fn Room.rejoin(edit self, edit tx: Tx, client: Client, guess: Guess) {
+  claim fails == any seat in old @seats { seat.client == client }
+
+  // A seat changes hands only for its own key, and then only its connection changes.
+  claim @seats.size == (old @seats).size and every at, was in old @seats {
+    @seats[at] == was or (was.opens_to(guess) and @seats[at] == Seat { ..was, client })
+  }
+
+  // The right key always works, and a wrong one ends the connection.
+  claim if succeeds {
+    if any seat in old @seats { seat.opens_to(guess) } {
+      any seat in @seats { seat.client == client }
+    } else {
+      Outboxes.dismiss(client: client) called
+    }
+  }
+
   if @seat_of(client) is not none { fail Refusal.already_seated }
   at = @seats.find_where(seat => seat.key is some(key) and key.fits(guess))
     else return @outboxes.dismiss(edit tx, client, "That key doesn't fit any seat. Goodbye.\n")
@@ -175,6 +238,12 @@ pub fn Room.rejoin(edit self, edit tx: Tx, client: Client, guess: Guess) {
 }
 
 pub fn Room.start(edit self, edit tx: Tx, client: Client) {
+  claim succeeds
+    == (not (old self).is_playing()
+      and (old @seats).size >= min_players
+      and any seat in old @seats { seat.client == client })
+  claim if succeeds { @is_playing() and @seats == old @seats }
+
   if @is_playing() { fail Refusal.game_is_on }
   at = @seat_of(client) else fail Refusal.not_seated
   if @seats.size < min_players { fail Refusal.too_few_players }
@@ -186,6 +255,7 @@ fn Room.begin(edit self, edit tx: Tx, take seats: List<Seat>, news: Str) {
   proved require min_players <= seats.size <= max_players
     and are_separate(seats)
     and are_waiting(seats)
+  claim @is_playing() and @seats == seats
 
   game = Game.new(@side, seats.map(seat => Text(seat.name)))
   @publish(edit tx, game, seats, "{news} Each turn may take {@turn_time}.\n")
@@ -209,6 +279,7 @@ pub fn Room.play(edit self, edit tx: Tx, list: WordList, client: Client, move: M
 
   claim if succeeds { @game is some(game) and is_shown(game) }
   claim if fails { identical(self, old self) }
+  claim @spares_others(old self, client)
 
   var game = copy (@game_in_play() else fail Refusal.no_game)
   at = @seat_of(client) else fail Refusal.not_seated
@@ -242,6 +313,7 @@ pub fn Room.enforce_deadline(edit self, edit tx: Tx) {
 
 pub fn Room.leave(edit self, edit tx: Tx, client: Client) {
   claim succeeds == any seat in old @seats { seat.client == client }
+  claim @spares_others(old self, client)
   claim every seat in @seats { seat.client != client }
   claim every at, seat in old @seats {
     if seat.client == client and (old self).game_in_play() is some(before) {
@@ -283,6 +355,7 @@ spec fn is_shown(game: Game) -> Bool {
 fn Room.publish(edit self, edit tx: Tx, take game: Game, take seats: List<Seat>, news: Str) {
   proved require are_separate(seats) and seats_match(seats, game)
   claim @game is some(kept) and identical(kept, game)
+  claim if game.ending() is none { @seats == seats } else { @seats.is_empty() }
   claim is_shown(game)
 
   is_new_turn = @game_in_play()?.turn != game.turn

@@ -7,7 +7,7 @@ import server/listener
 import ./command { Command }
 import ./game
 import ./grid
-import ./outboxes { Client }
+import ./outboxes { Client, Outboxes }
 import ./room { Room, Shared }
 import ./view
 import ./words { WordList }
@@ -36,6 +36,11 @@ fn disconnect(client: Client) {
 }
 
 pub fn handle_connection(edit connection: listener.Connection, list: WordList) {
+  // A connection acts only as the client that it was given, and is sent only that client's
+  // messages.
+  claim before obey(client: who) { Room.connect returned who }
+  claim before Outboxes.collect(client: who) { Room.connect returned who }
+
   visit = Visit { client: shared_state.change(Shared, (room, tx) => room.connect(edit tx)) }
   var allowance = rate_limit.Bucket.full(pace, Clock.monotonic())
   loop {
@@ -77,6 +82,15 @@ fn answer(client: Client, line: [u8], list: WordList) {
 }
 
 fn obey(edit room: Room, edit tx: Tx, client: Client, request: Command, list: WordList) {
+  // Without a key, nothing that a client types can take a seat from somebody else.
+  claim request is :rejoin(_) or room.spares_others(old room, client)
+
+  // The game is only ever changed in this client's name, and as it asked.
+  claim before Room.play(_, _, _, player, move) { player == client and request == :move(move) }
+  claim before Room.leave(_, _, player) { player == client and request is :leave }
+  claim before Room.rejoin(_, _, player, guess) { player == client and request == :rejoin(guess) }
+  claim before Room.join(_, _, player, name) { player == client and request == :join(name) }
+
   match request {
     :join(name) => room.join(edit tx, client, name)
     :rejoin(guess) => room.rejoin(edit tx, client, guess)
