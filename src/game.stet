@@ -168,12 +168,18 @@ pub fn Game.play(edit self, list: WordList, player: Size, move: Move) {
   @turn = next_player(@players, player)
 }
 
+// Says that the player whose turn it was has passed, and that it's somebody else's now.
+pub spec fn is_skipped(before: Game, after: Game) -> Bool {
+  counts_passes(before.players, after.players, before.turn, :pass)
+    and is_next(after.players, before.turn, after.turn)
+    and after.turn != before.turn
+}
+
 // Passes for the player whose turn it is. Unlike a move, this can't be refused.
 pub fn Game.skip_turn(edit self) {
   proved require @ending() is none
   claim identical(@grid, old @grid) and identical(@ledger, old @ledger)
-  claim counts_passes(old @players, @players, old @turn, :pass)
-  claim is_next(@players, old @turn, @turn) and @turn != old @turn
+  claim is_skipped(old self, self)
 
   @players[@turn].status = :passed
   @turn = next_player(@players, @turn)

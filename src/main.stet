@@ -39,7 +39,7 @@ fn load_words(file: cli.File) -> WordList {
 fn keep_time() {
   while tasks.sleep(1s) is :woke {
     tasks.isolated(() => {
-      shared_state.change(Shared, (room, tx) => room.enforce_deadline(edit tx))
+      shared_state.change(Shared, (room, tx) => room.enforce_deadline(edit tx, Clock.monotonic()))
     }) catch why {
       Log.line("the turn clock failed: {why}")
     }

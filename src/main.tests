@@ -294,6 +294,51 @@ test "a key is no use once its player is out" with scenarios {
   })
 }
 
+test "dropping out and rejoining neither buys time nor makes up for a missed turn" with scenarios {
+  with_server(() => {
+    rejoin = join_for_key("ann")
+    _ = send("bob", "join bob\nstart\n")
+    wait(181s)
+    _ = send("bob", "letter a1 a\n")
+    wait(100s)
+    close("ann")
+    expect send("ann again", rejoin).ends_with("ann is back.\n")
+    wait(81s)
+    expect receive("bob").contains("ann runs out of time again, and is out.\n")
+  })
+}
+
+test "when a move races the clock, just one of them takes the turn" with scenarios {
+  with_server(() => {
+    start_game(["ann", "bob"])
+
+    // The turn began a little before now, and the clock looks once a second.
+    wait(179s + 100ms * each(0..20))
+    reply = simulate(only: [], () => send("ann", "letter a1 a\n"))
+    wait(2s)
+    news = receive("bob")
+    has_moved = news.contains("ann puts A on a1.\n")
+    expect has_moved != news.contains("ann runs out of time, and passes.\n")
+    expect has_moved != reply.contains("No: it isn't your turn.\n")
+    expect news.count(" to move.\n") == 1 and news.ends_with("bob to move.\n")
+  })
+}
+
+test "when everyone leaves at once, the game ends once, with one winner" with scenarios {
+  with_server(() => {
+    names = ["ann", "bob", "cy"]
+    start_game(names)
+    catch_up(["watcher"])
+    replies = simulate(only: [], () => tasks.map(names, name => send(name, "leave\n")))
+    too_late = "No: you don't have a seat.\n"
+    expect replies.count(reply => reply.ends_with(too_late)) == 1
+
+    last = replies.find_where(reply => reply.ends_with(too_late)) else panic("nobody was last")
+    news = receive("watcher")
+    expect news.count("Game over") == 1 and news.contains("{names[last]} wins.\n")
+  })
+}
+
 test "a flood is slowed down, so that it doesn't push anyone else out" with scenarios {
   with_server(() => {
     catch_up(["ann", "eve"])

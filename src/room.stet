@@ -2,7 +2,7 @@
 // a draft, so one that's refused or panics leaves no trace.
 import shared_state { SharedState, Tx, Visitor }
 import ./command { Name }
-import ./game { Game, Move, is_retired, max_players, min_players }
+import ./game { Game, Move, is_retired, is_skipped, max_players, min_players }
 import ./grid { Side }
 import ./outboxes { Client, Outboxes }
 import ./seat_key { Guess, SeatKey }
@@ -21,6 +21,11 @@ data Seat {
 }
 
 spec fn Seat.opens_to(self, guess: Guess) -> Bool { @key is some(key) and key.fits(guess) }
+
+// How many more times in a row this player's turn can run out.
+spec fn Seat.chances(self) -> Int {
+  if @key is none { 0 } else if @missed_last_turn { 1 } else { 2 }
+}
 
 pub type Room {
   side: Side,
@@ -46,6 +51,26 @@ pub type Room {
   // Connecting, dropping, joining and rejoining don't touch a game that's on, or whose turn it is.
   claim every method except [play, enforce_deadline, leave, vacate, retire, publish] {
     if old @game is some(was) and was.ending() is none { identical(@game, old @game) }
+  }
+
+  // Nothing buys time for the player whose turn it is, and only a move makes up for a missed turn.
+  claim every method { @turn_time == old @turn_time }
+  claim every method {
+    if old @game is some(was)
+        and was.ending() is none
+        and @game is some(game)
+        and game.ending() is none
+        and game.turn == was.turn {
+      @deadline == old @deadline
+    }
+  }
+
+  claim every method except [play, publish] {
+    every at, was in old @seats {
+      if was.missed_last_turn {
+        @seats.is_empty() or (at < @seats.size and @seats[at].missed_last_turn)
+      }
+    }
   }
 
   // Only a rejoin gives a seat to another connection, and a seat never gets another key.
@@ -278,6 +303,10 @@ pub fn Room.play(edit self, edit tx: Tx, list: WordList, client: Client, move: M
   }
 
   claim if succeeds { @game is some(game) and is_shown(game) }
+  claim if succeeds {
+    every seat in @seats { seat.client != client or not seat.missed_last_turn }
+  }
+
   claim if fails { identical(self, old self) }
   claim @spares_others(old self, client)
 
@@ -298,8 +327,29 @@ fn after_move(game: Game, list: WordList, move: Move) -> Game {
 }
 
 // A turn that has run out counts as a pass. A player who misses two in a row is out.
-pub fn Room.enforce_deadline(edit self, edit tx: Tx) {
-  if Clock.monotonic() < (@deadline else return) { return }
+pub fn Room.enforce_deadline(edit self, edit tx: Tx, now: MonotonicTime) {
+  spec is_late = old @deadline is some(deadline) and now >= deadline
+  claim is_late or identical(self, old self)
+  claim if is_late {
+    old @game is some(before)
+      and @game is some(game)
+      and is_shown(game)
+      and if (old @seats)[before.turn].missed_last_turn {
+        is_retired(before, game, before.turn)
+      } else {
+        is_skipped(before, game) and (not @is_playing() or @seats[before.turn].missed_last_turn)
+      }
+  }
+
+  // However many players go quiet, the clock alone brings the game to an end.
+  claim if is_late { @seats.sum(Seat.chances) < (old @seats).sum(Seat.chances) }
+
+  // Nobody loses a turn or a seat because somebody else was slow.
+  claim if @is_playing() and old @game is some(before) {
+    every at, was in old @seats { at == before.turn or @seats[at] == was }
+  }
+
+  if now < (@deadline else return) { return }
   var game = copy (@game_in_play() else panic("only a game in play has a deadline"))
   at = game.turn
   if @seats[at].missed_last_turn {
@@ -357,6 +407,11 @@ fn Room.publish(edit self, edit tx: Tx, take game: Game, take seats: List<Seat>,
   claim @game is some(kept) and identical(kept, game)
   claim if game.ending() is none { @seats == seats } else { @seats.is_empty() }
   claim is_shown(game)
+
+  // A new turn gets the whole of its time.
+  claim if game.ending() is none and (old self).game_in_play()?.turn != game.turn {
+    any Clock.monotonic() returned now { @deadline == now + @turn_time }
+  }
 
   is_new_turn = @game_in_play()?.turn != game.turn
   @outboxes.tell_everyone(edit tx, "{news}{view.position(game)}")

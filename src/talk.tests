@@ -37,7 +37,7 @@ fn transcript(seed: Int) -> List<Text> {
       }
       5 => {
         _ = tasks.sleep(3m)
-        shared_state.change(Shared, (room, tx) => room.enforce_deadline(edit tx))
+        shared_state.change(Shared, (room, tx) => room.enforce_deadline(edit tx, Clock.monotonic()))
       }
       else => answer(person.client, lines[rng.below(lines.size)], list)
     }
