@@ -28,6 +28,12 @@ pub type Game {
   claim min_players <= @players.size <= max_players
   claim @turn < @players.size
 
+  // Every owl and every payment belongs to one of the players.
+  claim every _, tile in @grid.tiles {
+    if tile is :owl(owner, _) { owner < @players.size }
+  }
+  claim every find in @ledger.paid { find.owner < @players.size }
+
   // The turn never rests with a player who has left.
   claim @players[@turn].status is not :out
 

@@ -115,8 +115,15 @@ pub fn Grid.reading(self, from: Square, facing: Facing) -> List<u8> {
   claim result.size < max_side
   claim every at, letter in result { @letter_ahead(from, facing, result.size - at) == letter }
   claim @letter_ahead(from, facing, result.size + 1) is none
+  claim never panics
+  claim terminates
 
   var letters = List<u8>()
-  while @letter_ahead(from, facing, letters.size + 1) is some(letter) { letters.insert(0, letter) }
+  while @letter_ahead(from, facing, letters.size + 1) is some(letter) {
+    decreases max_side - letters.size
+
+    letters.insert(0, letter)
+  }
+
   letters
 }

@@ -1,5 +1,6 @@
 // These tests run the real main on a simulated network and clock, so a wait takes no time and a
 // race can be repeated.
+import sim
 import tasks
 import server/scenarios { checkpoint, close, send_sigterm, wait, write_bytes, write_bytes_until }
 
@@ -364,4 +365,39 @@ test "a player who stops reading delays nobody else" with scenarios {
     wait(81s)
     expect receive("bob").ends_with("ann to move.\n")
   })
+}
+
+// Reading the time panics between these two moments, as a change does when memory is short.
+shared type FaultyClock { from: MonotonicTime, until: MonotonicTime }
+
+FaultyClock is Clock {
+  forward now, monotonic_micros
+
+  fn monotonic(self) -> MonotonicTime {
+    now = Clock.monotonic()
+    if @from <= now < @until { panic("a planted fault") }
+    now
+  }
+}
+
+test "after a panic, the turn clock tries again" with Shared = room.new(3, 10s) {
+  shared_state.change(Shared, (state, tx) => {
+    for name in ["ann", "bob"] {
+      client = state.connect(edit tx)
+      state.join(edit tx, client, name)
+      if name == "bob" { state.start(edit tx, client) }
+    }
+  })
+
+  sim.allow_panics(6)  // one for each second of the fault
+  start = Clock.monotonic()
+  tasks.cancel_when(
+    () => {
+      _ = tasks.sleep(14s)
+      expect shared_state.read(Shared, state => state.latest_game().turn) == 0
+      _ = tasks.sleep(3s)
+      expect shared_state.read(Shared, state => state.latest_game().turn) == 1
+    },
+    () => with Clock = FaultyClock { from: start + 9s, until: start + 15s } { keep_time() },
+  )
 }

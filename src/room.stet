@@ -328,6 +328,9 @@ fn after_move(game: Game, list: WordList, move: Move) -> Game {
 
 // A turn that has run out counts as a pass. A player who misses two in a row is out.
 pub fn Room.enforce_deadline(edit self, edit tx: Tx, now: MonotonicTime) {
+  // A panic here would come back every second, and the game would stand still.
+  claim never panics except [Outboxes.post, shared_state.Table.at, shared_state.Table.put]
+
   spec is_late = old @deadline is some(deadline) and now >= deadline
   claim is_late or identical(self, old self)
   claim if is_late {

@@ -1,5 +1,5 @@
 // Which word each owl finds, and which of those words get paid.
-import ./grid { Grid, Square }
+import ./grid { Grid, Square, max_side }
 import ./words { WordList }
 
 // A word that an owl reads. Its first letter is on `first`, and `last` is next to the beak.
@@ -28,6 +28,8 @@ pub fn find_word(grid: Grid, list: WordList, owl: Square) -> Find? {
     }
   }
 
+  claim never panics
+
   some(:owl(owner, facing)) = grid.tiles.get(owl) else return none
   letters = grid.reading(owl, facing)
   size = try list.longest_ending(letters)
@@ -48,6 +50,7 @@ pub spec fn is_repeat(a: Find, b: Find) -> Bool {
 
 // Every word that has been paid for in one game, oldest first.
 pub type Ledger { pub readonly paid: List<Find> = [] }
+  claim every find in @paid { find.word.size < max_side }
   claim every later, find in @paid {
     every earlier in 0..later { not is_repeat(@paid[earlier], find) }
   }
@@ -108,6 +111,7 @@ pub spec fn pays_oldest_owls(before: Ledger, after: Ledger, grid: Grid, list: Wo
 
 pub fn Ledger.score(self, player: Size) -> Int {
   claim result == @paid.filter(find => find.owner == player).sum(find => find.word.size)
+  claim never panics
 
   @paid.sum(find => if find.owner == player { find.points() } else { 0 })
 }

@@ -82,6 +82,8 @@ fn answer(client: Client, line: [u8], list: WordList) {
 }
 
 fn obey(edit room: Room, edit tx: Tx, client: Client, request: Command, list: WordList) {
+  claim never panics except [Outboxes.post, shared_state.Table.at, shared_state.Table.put]
+
   // Without a key, nothing that a client types can take a seat from somebody else.
   claim request is :rejoin(_) or room.spares_others(old room, client)
 

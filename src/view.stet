@@ -61,6 +61,9 @@ fn payment(game: Game, find: Find) -> Text {
 }
 
 pub fn payments(game: Game, finds: [Find]) -> Text {
+  proved require every find in finds { find.owner < game.players.size }
+  claim never panics
+
   finds.map(find => payment(game, find)).join("")
 }
 
