@@ -42,6 +42,18 @@ test "a line that's too long ends the connection" with scenarios {
   })
 }
 
+test "a client may watch for hours, but not stop partway through a line" with scenarios {
+  with_server(() => {
+    catch_up(["watcher", "ann"])
+    _ = send("ann", "check c")
+    wait(9m)
+    expect not write_bytes("ann", "", 1s).is_closed()
+    wait(2h)
+    expect write_bytes("ann", "", 1s).is_closed()
+    expect send("watcher", "check cat\n") == "CAT is in the word list.\n"
+  })
+}
+
 test "a shutdown says goodbye, and doesn't wait for an idle client" with scenarios {
   with_server(() => {
     _ = send("ann", "check cat\n")
@@ -179,6 +191,15 @@ test "a game needs two players, and starts by itself with eight" with scenarios 
     expect send("b", "start\n").ends_with("No: you don't have a seat.\n")
     for name in ["b", "c", "d", "e", "f", "g", "h"] { _ = send(name, "join {name}\n") }
     expect receive("a").ends_with("[8] h 0\na to move.\n")
+  })
+}
+
+test "play goes in the order of joining, even if somebody leaves before the game" with scenarios {
+  with_server(() => {
+    for name in ["ann", "bob", "cy", "di"] { _ = send(name, "join {name}\n") }
+    _ = send("ann", "leave\njoin ann\n")
+    close("bob")
+    expect send("ann", "start\n").ends_with("[1] cy 0   [2] di 0   [3] ann 0\ncy to move.\n")
   })
 }
 
@@ -337,6 +358,19 @@ test "when everyone leaves at once, the game ends once, with one winner" with sc
     last = replies.find_where(reply => reply.ends_with(too_late)) else panic("nobody was last")
     news = receive("watcher")
     expect news.count("Game over") == 1 and news.contains("{names[last]} wins.\n")
+  })
+}
+
+test "a key is no use in a later game, even for a seat of the same name" with scenarios {
+  with_server(() => {
+    rejoin = join_for_key("ann")
+    _ = send("bob", "join bob\nstart\nleave\n")
+    _ = send("another ann", "join ann\n")
+    if each(false, true) {
+      expect send("bob", "join bob\nstart\n").ends_with("ann to move.\n")
+    }
+
+    expect send("ann", rejoin).ends_with("That key doesn't fit any seat. Goodbye.\n")
   })
 }
 
