@@ -4,11 +4,6 @@ part of grid
 // Numbers the squares from 0, row by row.
 spec fn number_of(square: Square, side: Side) -> Int { square.row * side + square.column }
 
-proof fn numbers_differ(a: Square, b: Square, side: Side) {
-  require a.column < side, b.column < side
-  claim (number_of(a, side) == number_of(b, side)) == (a == b)
-}
-
 proof fn number_is_used(grid: Grid, number: Int) {
   require 0 <= number < grid.side * grid.side
   require every square: Square { not grid.has_square(square) or grid.tiles.has(square) }
@@ -27,11 +22,6 @@ proof fn count_tiles(grid: Grid) {
 
   side = grid.side
   taken = grid.tiles.keys()
-  prove every a in taken {
-    every b in taken { (number_of(a, side) == number_of(b, side)) == (a == b) }
-  } by {
-    numbers_differ(a, b, side)
-  }
 
   pigeonhole_in_range(taken, square => number_of(square, side), 0, side * side)
   if taken.size == side * side {
@@ -39,12 +29,6 @@ proof fn count_tiles(grid: Grid) {
       if grid.has_square(square) { grid.tiles.has(square) }
     } by {
       prove 0 <= number_of(square, side) < side * side
-      prove any other in taken { number_of(other, side) == number_of(square, side) }
-      prove every other in taken {
-        (number_of(other, side) == number_of(square, side)) == (other == square)
-      } by {
-        numbers_differ(other, square, side)
-      }
     }
   }
 
