@@ -36,6 +36,7 @@ fn load_words(file: cli.File) -> WordList {
   list
 }
 
+// A change that panics is dropped, so the deadline is still there to try again a second later.
 fn keep_time() {
   while tasks.sleep(1s) is :woke {
     tasks.isolated(() => {

@@ -39,6 +39,8 @@ pub type Room {
   deadline: MonotonicTime? = none,
 }
   claim are_separate(@seats)
+
+  // There's a deadline just while a game is on, and then the seats are its players'.
   claim if @game is some(game) and game.ending() is none {
     @deadline is not none and seats_match(@seats, game)
   } else {
@@ -76,40 +78,6 @@ pub type Room {
   // Only a rejoin gives a seat to another connection, and a seat never gets another key.
   claim every method except [rejoin, begin, publish] { keeps_holders(old @seats, @seats) }
 
-// Seats move up when somebody leaves before a game, so this goes by their names.
-spec fn keeps_holders(before: [Seat], after: [Seat]) -> Bool {
-  every seat in after {
-    every was in before {
-      if seat.name == was.name {
-        (seat.client is none or seat.client == was.client)
-          and (seat.key is none or seat.key == was.key)
-      }
-    }
-  }
-}
-
-// Says that the other connections' seats are as they were, unless the game has just ended.
-pub spec fn Room.spares_others(self, before: Room, client: Client) -> Bool {
-  (before.is_playing() and not @is_playing())
-    or every seat in before.seats { seat.client == client or @seats.has(seat) }
-}
-
-spec fn keeps_board(before: Frozen<Game>?, after: Frozen<Game>?, side: Side) -> Bool {
-  if before is some(was) and was.ending() is none {
-    after is some(game) and identical(game.grid, was.grid) and identical(game.ledger, was.ledger)
-  } else {
-    identical(after, before) or (after is some(game) and is_fresh(game, side))
-  }
-}
-
-spec fn is_fresh(game: Game, side: Side) -> Bool {
-  game.grid.side == side
-    and game.grid.tiles.is_empty()
-    and game.ledger.paid.is_empty()
-    and game.turn == 0
-    and every player in game.players { player.status is :playing }
-}
-
 // Says that no name and no connection has two seats.
 spec fn are_separate(seats: [Seat]) -> Bool {
   every at, seat in seats {
@@ -138,6 +106,42 @@ spec fn are_waiting(seats: [Seat]) -> Bool {
   every seat in seats {
     seat.client is not none and seat.key is not none and not seat.missed_last_turn
   }
+}
+
+// Says that a game that was on has the same tiles and payments, and that one that wasn't is either
+// untouched or replaced by a new one.
+spec fn keeps_board(before: Frozen<Game>?, after: Frozen<Game>?, side: Side) -> Bool {
+  if before is some(was) and was.ending() is none {
+    after is some(game) and identical(game.grid, was.grid) and identical(game.ledger, was.ledger)
+  } else {
+    identical(after, before) or (after is some(game) and is_fresh(game, side))
+  }
+}
+
+spec fn is_fresh(game: Game, side: Side) -> Bool {
+  game.grid.side == side
+    and game.grid.tiles.is_empty()
+    and game.ledger.paid.is_empty()
+    and game.turn == 0
+    and every player in game.players { player.status is :playing }
+}
+
+// Seats move up when somebody leaves before a game, so this goes by their names.
+spec fn keeps_holders(before: [Seat], after: [Seat]) -> Bool {
+  every seat in after {
+    every was in before {
+      if seat.name == was.name {
+        (seat.client is none or seat.client == was.client)
+          and (seat.key is none or seat.key == was.key)
+      }
+    }
+  }
+}
+
+// Says that the other connections' seats are as they were, unless the game has just ended.
+pub spec fn Room.spares_others(self, before: Room, client: Client) -> Bool {
+  (before.is_playing() and not @is_playing())
+    or every seat in before.seats { seat.client == client or @seats.has(seat) }
 }
 
 pub table Refusal | advice: Str {
@@ -319,7 +323,7 @@ pub fn Room.play(edit self, edit tx: Tx, list: WordList, client: Client, move: M
   @publish(edit tx, game, @seats, view.move(@seats[at].name, move) + payments)
 }
 
-// This is only for the claim above.
+// Only the claim on Room.play calls this. Keep it apart from the code that it checks.
 fn after_move(game: Game, list: WordList, move: Move) -> Game {
   var after = copy game
   after.play(list, game.turn, move)
