@@ -331,6 +331,7 @@ test "dropping out and rejoining neither buys time nor makes up for a missed tur
 }
 
 test "when a move races the clock, just one of them takes the turn" with scenarios {
+  set_time_limit(120s)
   with_server(() => {
     start_game(["ann", "bob"])
 

@@ -55,16 +55,17 @@ pub type Room {
     if old @game is some(was) and was.ending() is none { identical(@game, old @game) }
   }
 
+  // A new turn gets the whole of its time.
+  claim every method {
+    if turn_of(@game) is some(turn) and turn_of(old @game) != turn {
+      any Clock.monotonic() returned now { @deadline == now + @turn_time }
+    }
+  }
+
   // Nothing buys time for the player whose turn it is, and only a move makes up for a missed turn.
   claim every method { @turn_time == old @turn_time }
   claim every method {
-    if old @game is some(was)
-        and was.ending() is none
-        and @game is some(game)
-        and game.ending() is none
-        and game.turn == was.turn {
-      @deadline == old @deadline
-    }
+    if turn_of(@game) is some(turn) and turn_of(old @game) == turn { @deadline == old @deadline }
   }
 
   claim every method except [play, publish] {
@@ -77,6 +78,11 @@ pub type Room {
 
   // Only a rejoin gives a seat to another connection, and a seat never gets another key.
   claim every method except [rejoin, begin, publish] { keeps_holders(old @seats, @seats) }
+
+// Returns none unless a game is on.
+spec fn turn_of(latest: Frozen<Game>?) -> Size? {
+  if latest is some(game) and game.ending() is none { game.turn } else { none }
+}
 
 // Says that no name and no connection has two seats.
 spec fn are_separate(seats: [Seat]) -> Bool {
@@ -293,7 +299,7 @@ fn Room.begin(edit self, edit tx: Tx, take seats: List<Seat>, news: Str) {
 pub fn Room.play(edit self, edit tx: Tx, list: WordList, client: Client, move: Move) {
   // Only the connection that holds the seat whose turn it is can move.
   claim if succeeds {
-    old @game is some(before) and (old @seats)[before.turn].client == client
+    (old self).game_in_play() is some(before) and (old @seats)[before.turn].client == client
   }
 
   // Their move is accepted if the game accepts it, and the room keeps and shows what comes of it.
@@ -414,11 +420,6 @@ fn Room.publish(edit self, edit tx: Tx, take game: Game, take seats: List<Seat>,
   claim @game is some(kept) and identical(kept, game)
   claim if game.ending() is none { @seats == seats } else { @seats.is_empty() }
   claim is_shown(game)
-
-  // A new turn gets the whole of its time.
-  claim if game.ending() is none and (old self).game_in_play()?.turn != game.turn {
-    any Clock.monotonic() returned now { @deadline == now + @turn_time }
-  }
 
   is_new_turn = @game_in_play()?.turn != game.turn
   @outboxes.tell_everyone(edit tx, "{news}{view.position(game)}")
