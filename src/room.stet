@@ -174,10 +174,17 @@ pub fn Room.latest_game(self) -> read Game {
 }
 
 fn Room.game_in_play(self) -> read Game? {
+  claim (result is none) == (turn_of(@game) is none)
+  claim if result is some(game) { @game is some(kept) and identical(game, kept) }
+
   if @game is some(game) and game.ending() is none { game } else { none }
 }
 
-fn Room.is_playing(self) -> Bool { @game_in_play() is not none }
+fn Room.is_playing(self) -> Bool {
+  claim result == (turn_of(@game) is not none)
+
+  @game_in_play() is not none
+}
 
 fn Room.seating(self) -> Text {
   match @seats {
