@@ -15,6 +15,8 @@ SPEC.md leaves these open. Each says what the program does until the owner decid
   empty square.
 - **When does a game end?** When the grid is full, when everyone has passed in a row, or when only
   one player is left.
+- **Should a game have a longest length?** It has none. Two players who go on turning owls, or one
+  person with two seats, can keep the server's only grid for as long as they like.
 
 ## Rules that must always hold
 1. An owl reads just the letters in front of it, from the far end toward its beak, and never past a
@@ -34,11 +36,13 @@ SPEC.md leaves these open. Each says what the program does until the owner decid
 - An entry in the word list with anything but the letters A to Z is skipped, and the log says how
   many were. Every other entry counts, even a single letter. A list with no usable word is refused.
 - An owl can be turned to any of the three other directions in one move.
-- A turn that runs out counts as a pass. A player who misses two in a row is out.
+- A turn that runs out counts as a pass. A player who misses two in a row is out. The clock
+  looks once a second, so a move that's less than a second late may still count.
 - A player who is out, by `leave` or by the clock, can't win. Their owls stay, and a word that one of
   those reads is still paid to them. Players with equal best scores share the win.
 - Before a game, `quit` or a lost connection frees the seat. During one, the seat is kept and its
   clock runs. `rejoin`, with the key that `join` sent, takes it back and ends its old connection.
+  A key is no use once its player is out or its game has ended.
 - A refused command gets a line that begins with "No:". A wrong key, or a line of over 256 bytes,
   ends the connection.
 - The server takes 1,000 connections. After a burst of 200 lines, each is slowed to 20 a second. One

@@ -43,21 +43,74 @@ everyone has passed. NOTES.md has the finer rules.
 
 ## What's proved, and what's tested
 
-Proved, for every grid and word list:
+### Proved
+
+These hold for every grid, word list and series of commands.
+
+Words:
 
 - An owl reads exactly the unbroken run of letters in front of it, from the far end to its beak.
 - After each move, every owl's longest listed word has been paid for. Each new payment is for such
-  a word, and goes to that owl's owner.
+  a word, and goes to that owl's owner. If several owls find it at once, the oldest is paid.
 - No word is paid for twice on the same squares, no payment is taken back, and a score is the
   number of letters in the words paid to that player.
-- While a game is on, a move is accepted just when it's that player's turn and it fits the grid. It
-  changes only the square that it names, never covers a tile or changes an owl's owner, and passes
-  the turn to the next player who's still in. A refused move changes nothing.
-- A typed move is accepted only from the connection that holds the seat whose turn it is.
 
-The proofs don't rule out a panic. One would undo that command and end only its connection.
+Turns and results:
 
-Only tested: when a game ends and who wins, which owl wins a tie, reading the word list and the
-commands, the text that players see, who gets a seat, rejoining, the turn clock, and slow or
-flooding clients. Random games are compared with a plain model of the spec, and a script plays the
-largest game on the built server, with a million words.
+- While a game is on, a move is accepted just when it comes from the connection that holds the seat
+  whose turn it is, and it fits the grid. It changes only the square that it names, never covers a
+  tile or changes an owl's owner, and passes the turn to the next player who's still in. A refused
+  move changes nothing.
+- The room keeps the game that the move produced, and that's the one it announces. Connecting,
+  joining, leaving, rejoining and the clock never change a game's tiles or payments.
+- If a player leaves on their turn, it goes to the next who's still in. Otherwise it stays put.
+- A game ends just when one player is left, every square has a tile, or everyone who's still in has
+  passed since the grid last changed. After that it never changes.
+- The winners are exactly the players who are still in and have the best score among those. There's
+  always at least one.
+
+Seats:
+
+- Between games, any connection without a seat can take one under a free name, and any seated
+  player can start once there are two. No name or connection ever has two seats.
+- During a game, the seats match the players, in order. One who is out has no seat to come back to.
+- A seat passes to another connection only for its key, and that key always works from a connection
+  with no seat. Nothing else that a client types, and nor its dropping out, changes somebody else's
+  seat, unless it ends the game.
+- A key is made of 16 random bytes, and handing it out changes no outbox but its player's.
+
+The clock:
+
+- There's a deadline exactly while a game is on. A new turn gets the whole turn time, and nothing
+  moves its deadline.
+- When the clock looks after the deadline, the player passes, or is out if they missed their last
+  turn too. Only a move of their own makes up for a missed turn. Before the deadline, the clock
+  does nothing.
+- So a game that nobody plays ends, within two turns for each player, as long as the clock keeps
+  looking.
+
+Neither the clock nor a command panics, except perhaps as it adds to an outbox: if that's missing,
+its count overflows or memory is short. The proof leaves out parsing, connecting, disconnecting and
+sending replies.
+
+### Checked by the compiler
+
+Only src/seat_key.stet can read the text of a key, or of what's typed for one once it's parsed, and
+only `rejoin` can try one. So no other code can put a key in a reply or a log.
+
+### Only tested
+
+- Reading the word list and the commands, and the text that players see, including the drawing of
+  the board and the list of payments.
+- That each command reaches the room, that the clock looks every second, and that the messages in
+  an outbox reach their client, in order.
+- That no reply depends on a key: random sessions are run twice with different keys, and compared.
+  How long a reply takes isn't checked.
+- That seats keep their order when somebody leaves before a game, and that a wrong key or a rejoin
+  from elsewhere closes a connection.
+- That the clock tries again a second after a panic, which undoes its change.
+- Slow and flooding clients, and races between players and with the clock.
+
+Random games, with passes and leavers, are compared with a plain model of the spec. A script plays
+the largest game on the built server, with a million words. The limit of 1,000 connections has no
+test.
