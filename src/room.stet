@@ -396,6 +396,11 @@ pub fn Room.leave(edit self, edit tx: Tx, client: Client) {
 
 fn Room.vacate(edit self, edit tx: Tx, at: Size) {
   proved require at < @seats.size
+  claim if not (old self).is_playing() { @seats == (old @seats).without(at) }
+  claim if @is_playing() {
+    @seats.size == (old @seats).size
+      and every other, was in old @seats { other == at or @seats[other] == was }
+  }
 
   if @is_playing() {
     @retire(edit tx, at, "{@seats[at].name} leaves the game.\n")
