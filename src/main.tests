@@ -386,6 +386,22 @@ test "a flood is slowed down, so that it doesn't push anyone else out" with scen
   })
 }
 
+test "a stranger who keeps reconnecting can't flood a player out of their seat" with scenarios {
+  with_server(() => {
+    _ = send("ann", "join ann\n")
+
+    // Each visit is within one connection's burst. Ann's link stalls until they're over.
+    flood = "join {"e".repeat(16)}\nleave\n".repeat(99) + "quit\n"
+    for _ in 0..12 {
+      _ = send("eve", flood)
+      close("eve")
+    }
+
+    expect not write_bytes("ann", "", 1s).is_closed()
+    expect send("ann", "join ann\n").contains("No: you already have a seat.\n")
+  })
+}
+
 test "a player who stops reading delays nobody else" with scenarios {
   with_server(() => {
     start_game(["ann", "bob", "cy"])
