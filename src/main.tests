@@ -402,6 +402,39 @@ test "a stranger who keeps reconnecting can't flood a player out of their seat" 
   })
 }
 
+// Moves can't make a flood for a seated player, since they have to wait for that player's own.
+test "new connections can't make news for a seated player any faster than one can" with scenarios {
+  set_time_limit(120s)
+  with_server(() => {
+    _ = send("ann", "join ann\n")
+    rejoin = join_for_key("eve")
+    way_in = match each("by name", "by key", "by key, in a game") {
+      "by name" => {
+        close("eve")
+        "join eve\n"
+      }
+      "by key" => rejoin
+      else => {
+        _ = send("eve", "start\n")
+        rejoin
+      }
+    }
+
+    (way_out, is_dropped) = each(("", false), ("leave\n", false), ("quit\n", false), ("", true))
+    catch_up(["ann"])
+    start = checkpoint()
+    _ = tasks.map_index(250, visit => {
+      _ = tasks.sleep(2ms * visit)
+      _ = write_bytes("eve-{visit}", way_in + way_out, 1ms)
+      if is_dropped { close("eve-{visit}") }
+    })
+
+    news = receive("ann").lines().count(line => line.starts_with("eve "))
+    seconds = (checkpoint().at - start.at).ceil_div(1000)
+    expect 0 < news <= 200 + 20 * seconds
+  })
+}
+
 test "a player who stops reading delays nobody else" with scenarios {
   with_server(() => {
     start_game(["ann", "bob", "cy"])
