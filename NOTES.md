@@ -48,3 +48,6 @@ SPEC.md leaves these open. Each says what the program does until the owner decid
 - The server takes 1,000 connections. After a burst of 200 lines, each is slowed to 20 a second. One
   is dropped if it falls 64 KB behind, takes nothing that it's sent for a minute, or stops for ten
   minutes partway through a line.
+- An address may ask for a seat, by `join` or `rejoin`, 100 times in a burst and then 10 times a
+  second, however many connections it uses. The rest wait, so a flood can delay a rejoin from the
+  flooder's own address.

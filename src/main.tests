@@ -435,6 +435,20 @@ test "new connections can't make news for a seated player any faster than one ca
   })
 }
 
+test "a flood from a player's own address holds up their rejoin only for a moment" with scenarios {
+  with_server(() => {
+    rejoin = join_for_key("ann")
+    _ = send("bob", "join bob\nstart\n")
+    close("ann")
+    for eve in 0..3 { _ = write_bytes("eve-{eve}", "join eve\n".repeat(400), 1ms) }
+    reply = write_bytes_until("ann again", "{rejoin}pass\n", 1s, reply => {
+      reply.bytes().contains("bob to move")
+    })
+
+    expect reply.bytes().contains("ann is back.\nann passes.\n")
+  })
+}
+
 test "a player who stops reading delays nobody else" with scenarios {
   with_server(() => {
     start_game(["ann", "bob", "cy"])

@@ -4,6 +4,7 @@ import rate_limit
 import shared_state { Tx }
 import tasks
 import server/listener
+import server/rate
 import ./command { Command }
 import ./game
 import ./grid
@@ -17,6 +18,10 @@ const max_line_size = 256
 // Many commands are announced to everyone, so a flood of them would overflow other people's
 // outboxes.
 const pace = rate_limit.BucketLimit { n: 20, per: 1s, burst: 200 }
+
+// A new connection gets a new burst, so seats are paced by address too. Taking one and giving it up
+// are both announced, which is why this is half of `pace`.
+const seat_pace = rate.Rate { name: "seats", n: 10, per: 1s, burst: 100 }
 
 pub const options: listener.Options = listener.Options {
   shutdown_timeout: 4s,
@@ -43,6 +48,7 @@ pub fn handle_connection(edit connection: listener.Connection, list: WordList) {
 
   visit = Visit { client: shared_state.change(Shared, (room, tx) => room.connect(edit tx)) }
   var allowance = rate_limit.Bucket.full(pace, Clock.monotonic())
+  address = "{connection.source()}"
   loop {
     delivery = shared_state.change(Shared, (room, _) => room.outboxes.collect(visit.client))
     connection.send(delivery.text)
@@ -60,8 +66,19 @@ pub fn handle_connection(edit connection: listener.Connection, list: WordList) {
       if tasks.sleep(delay) is not :woke { return }
     }
 
+    while asks_for_seat(line) and not rate.spend(seat_pace, address, 1) {
+      connection.flush()
+      delay = Duration.from_ms(rate.remaining(seat_pace, address).wait_ms)
+      if tasks.sleep(delay) is not :woke { return }
+    }
+
     if not line.trim().is_empty() { answer(visit.client, line, list) }
   }
+}
+
+fn asks_for_seat(line: [u8]) -> Bool {
+  request = command.parse(line) catch _ { return false }
+  request is :join(_) | :rejoin(_)
 }
 
 // People make typing mistakes, so a bad line gets advice and the connection stays open. The
