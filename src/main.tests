@@ -307,6 +307,19 @@ test "of the connections that rejoin at once, just one ends up with the seat" wi
   })
 }
 
+test "a connection that a rejoin has ended can't take the seat back" with scenarios {
+  with_server(() => {
+    rejoin = join_for_key("ann")
+    _ = send("bob", "join bob\nstart\n")
+    catch_up(["ann again"])
+
+    // These are more than a burst, so one of them is waiting when the seat is taken over.
+    _ = send("ann", rejoin.repeat(400))
+    expect send("ann again", rejoin).ends_with("ann is back.\n")
+    expect send("ann again", "pass\n").starts_with("ann passes.\n")
+  })
+}
+
 test "a key is no use once its player is out" with scenarios {
   with_server(() => {
     rejoin = join_for_key("ann")
