@@ -20,6 +20,11 @@ pub type Outboxes { boxes: Table<Client, Outbox> = Table(), opened: Int = 0 }
   claim every client: Client { not @boxes.has(client) or Int(client) <= @opened }
   claim every method { @opened >= old @opened }
 
+  // A goodbye stands until it's collected.
+  claim every method except [collect, close] {
+    every client: Client { not (old self).is_dismissed(client) or @is_dismissed(client) }
+  }
+
 // Says that everybody else's outbox is as it was.
 pub spec fn Outboxes.differ_only_for(self, before: Outboxes, client: Client) -> Bool {
   every other: Client {
@@ -51,8 +56,14 @@ pub fn Outboxes.close(edit self, client: Client) { @boxes.remove(client) }
 
 pub fn Outboxes.has_output(self, client: Client) -> Bool { @boxes.at(client).bytes > 0 }
 
+// Says that this client has been told goodbye, though its connection may not have ended yet.
+pub fn Outboxes.is_dismissed(self, client: Client) -> Bool {
+  @boxes.get(client) is some(outbox) and outbox.is_last
+}
+
 pub fn Outboxes.collect(edit self, client: Client) -> Delivery {
   claim @differ_only_for(old self, client)
+  claim result.is_last == (old self).is_dismissed(client)
 
   var outbox = replace(edit @boxes.at_to_edit(client), Outbox {}), text = ""
   while outbox.messages.pop_front() is some(message) { text.add(message) }
@@ -88,6 +99,8 @@ pub fn Outboxes.tell_everyone(edit self, edit tx: Tx, take text: Text) {
 
 // Sends this, and then ends the connection.
 pub fn Outboxes.dismiss(edit self, edit tx: Tx, client: Client, text: Str) {
+  claim @is_dismissed(client)
+
   @tell(edit tx, client, text)
   @boxes.at_to_edit(client).is_last = true
 }

@@ -264,8 +264,13 @@ pub fn Room.rejoin(edit self, edit tx: Tx, client: Client, guess: Guess) {
     if any seat in old @seats { seat.opens_to(guess) } {
       any seat in @seats { seat.client == client }
     } else {
-      Outboxes.dismiss(client: client) called
+      @outboxes.is_dismissed(client)
     }
+  }
+
+  // So does losing the seat.
+  claim every at, was in old @seats {
+    if was.client is some(previous) and @seats[at] != was { @outboxes.is_dismissed(previous) }
   }
 
   if @seat_of(client) is not none { fail Refusal.already_seated }

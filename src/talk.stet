@@ -101,6 +101,9 @@ fn answer(client: Client, line: [u8], list: WordList) {
 fn obey(edit room: Room, edit tx: Tx, client: Client, request: Command, list: WordList) {
   claim never panics except [Outboxes.post, shared_state.Table.at, shared_state.Table.put]
 
+  // Once a connection has been told goodbye, nothing that it has sent changes anything.
+  claim if (old room).outboxes.is_dismissed(client) { identical(room, old room) }
+
   // Without a key, nothing that a client types can take a seat from somebody else.
   claim request is :rejoin(_) or room.spares_others(old room, client)
 
