@@ -113,6 +113,7 @@ fn obey(edit room: Room, edit tx: Tx, client: Client, request: Command, list: Wo
   claim before Room.rejoin(_, _, player, guess) { player == client and request == :rejoin(guess) }
   claim before Room.join(_, _, player, name) { player == client and request == :join(name) }
 
+  if room.outboxes.is_dismissed(client) { return }
   match request {
     :join(name) => room.join(edit tx, client, name)
     :rejoin(guess) => room.rejoin(edit tx, client, guess)
