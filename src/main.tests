@@ -307,6 +307,19 @@ test "of the connections that rejoin at once, just one ends up with the seat" wi
   })
 }
 
+// The compiler can't see to this, since a key passes through as the plain text of a line.
+test "no key reaches the log, whether it's handed out, used or refused" with scenarios {
+  with_server(() => {
+    since = checkpoint()
+    rejoin = join_for_key("ann")
+    key = rejoin.trim().trim_prefix("rejoin ")
+    _ = send("ann", "{rejoin}{key}\nrejoin {key} please\n")
+    expect send("ann again", rejoin).ends_with("ann is back.\n")
+    expect send("ann again", "leave\n{rejoin}").ends_with("doesn't fit any seat. Goodbye.\n")
+    expect since.places_reached(key).is_empty()
+  })
+}
+
 test "a connection that a rejoin has ended can't take the seat back" with scenarios {
   with_server(() => {
     rejoin = join_for_key("ann")
