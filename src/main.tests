@@ -491,6 +491,24 @@ test "a player who stops reading delays nobody else" with scenarios {
   })
 }
 
+test "a full server makes room only by dropping somebody who has never typed" with scenarios {
+  set_time_limit(120s)
+  with_server(() => {
+    start_game(["ann", "bob"])
+    catch_up(["silent"])
+    replies = tasks.map_index(997, max_tasks: 50, at => send("watcher-{at}", "check cat\n"))
+    expect replies.all(reply => reply.ends_with("CAT is in the word list.\n"))
+    wait(10s)
+    expect receive("silent") == ""
+
+    full = "The server is full. Try again later.\n"
+    expect send("newcomer", "check cat\n").ends_with("CAT is in the word list.\n")
+    expect receive("silent") == full
+    expect write_bytes("latecomer", "check cat\n", 10s).bytes() == full
+    expect send("ann", "pass\n").ends_with("bob to move.\n")
+  })
+}
+
 // Reading the time panics between these two moments, as a change does when memory is short.
 shared type FaultyClock { from: MonotonicTime, until: MonotonicTime }
 
