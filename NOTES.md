@@ -17,6 +17,11 @@ SPEC.md leaves these open. Each says what the program does until the owner decid
   one player is left.
 - **Should a game have a longest length?** It has none. Two players who go on turning owls, or one
   person with two seats, can keep the server's only grid for as long as they like.
+- **Should a full server keep room for a player who was cut off?** It doesn't. If strangers hold all
+  1,000 connections, the player can't rejoin, and is out after two turns. One address on a private
+  network can hold them all.
+- **Should a fast game wait for its watchers?** It doesn't. Programs that move as fast as they may
+  on a large grid can leave a watcher on a slow link so far behind that it's dropped.
 
 ## Rules that must always hold
 1. An owl reads just the letters in front of it, from the far end toward its beak, and never past a
@@ -27,6 +32,8 @@ SPEC.md leaves these open. Each says what the program does until the owner decid
 5. Nobody moves out of turn, covers a tile or takes over an owl, and a refused move changes nothing.
 6. Nobody else can play from my seat.
 7. A player who goes quiet, drops out or stops reading can't hold up the game for good.
+8. A flood from one address can't push a player out of their seat, even if it reconnects.
+9. A connection that has been told goodbye does nothing more.
 
 ## Other rules
 - Play goes in the order in which players joined. Any seated player can start the game, and it
@@ -47,7 +54,8 @@ SPEC.md leaves these open. Each says what the program does until the owner decid
   ends the connection.
 - The server takes 1,000 connections. After a burst of 200 lines, each is slowed to 20 a second. One
   is dropped if it falls 64 KB behind, takes nothing that it's sent for a minute, or stops for ten
-  minutes partway through a line.
+  minutes partway through a line. When the server is full, a watcher who has never typed anything
+  may be dropped to make room for a newcomer.
 - An address may ask for a seat, by `join` or `rejoin`, 100 times in a burst and then 10 times a
   second, however many connections it uses. The rest wait, so a flood can delay a rejoin from the
   flooder's own address.

@@ -76,7 +76,9 @@ Seats:
 - During a game, the seats match the players, in order. One who is out has no seat to come back to.
 - A seat passes to another connection only for its key, and that key always works from a connection
   with no seat. Nothing else that a client types, and nor its dropping out, changes somebody else's
-  seat, unless it ends the game.
+  seat, unless it ends the game. That a flood can't get a player cut off is only tested.
+- A wrong key gets a goodbye, and so does a connection whose seat is taken over. Nothing that a
+  connection has sent is carried out while its goodbye is waiting to go.
 - A key is made of 16 random bytes, and handing it out changes no outbox but its player's.
 
 The clock:
@@ -89,28 +91,27 @@ The clock:
 - So a game that nobody plays ends, within two turns for each player, as long as the clock keeps
   looking.
 
-Neither the clock nor a command panics, except perhaps as it adds to an outbox: if that's missing,
-its count overflows or memory is short. The proof leaves out parsing, connecting, disconnecting and
+While memory lasts, neither the clock nor a command panics, except perhaps as it adds to an outbox
+that's missing or whose count overflows. The proof leaves out parsing, connecting, disconnecting and
 sending replies.
 
 ### Checked by the compiler
 
-Only src/seat_key.stet can read the text of a key, or of what's typed for one once it's parsed, and
-only `rejoin` can try one. So no other code can put a key in a reply or a log.
+Only src/seat_key.stet can read the key that a seat holds, and only `rejoin` can try one. This
+doesn't cover the line that hands a key out, or the one that a player types to use it.
 
 ### Only tested
 
-- Reading the word list and the commands, and the text that players see, including the drawing of
-  the board and the list of payments.
-- That each command reaches the room, that the clock looks every second, and that the messages in
-  an outbox reach their client, in order.
-- That no reply depends on a key: random sessions are run twice with different keys, and compared.
-  How long a reply takes isn't checked.
-- That seats keep their order when somebody leaves before a game, and that a wrong key or a rejoin
-  from elsewhere closes a connection.
+- Reading the word list and looking a word up in it, reading commands, and the text that players
+  see, including the drawing of the board and the list of payments.
+- That each command reaches the room, that the clock looks every second, and that replies and
+  announcements reach their clients, in order.
+- That no key reaches the log, and that no reply depends on one: random sessions are run twice with
+  different keys, and compared. How long a reply takes isn't checked.
+- That seats keep their order when somebody leaves before a game, and that a goodbye closes its
+  connection.
 - That the clock tries again a second after a panic, which undoes its change.
-- Slow and flooding clients, and races between players and with the clock.
+- Slow and flooding clients, a full server, and races between players and with the clock.
 
 Random games, with passes and leavers, are compared with a plain model of the spec. A script plays
-the largest game on the built server, with a million words. The limit of 1,000 connections has no
-test.
+the largest game on the built server, with a million words.
