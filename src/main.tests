@@ -475,6 +475,19 @@ test "a flood from a player's own address holds up their rejoin only for a momen
   })
 }
 
+// Otherwise a long wait would put it too far behind, however promptly it reads.
+test "a client that waits behind a flood from its own address still gets the news" with scenarios {
+  with_server(() => {
+    catch_up(["ann"])
+    _ = tasks.map_index(250, eve => write_bytes("eve-{eve}", "join eve\nquit\n", 1ms))
+    _ = send("ann", "join ann\n")
+    for _ in 0..3 {
+      wait(1s)
+      expect receive("ann").contains("eve sits down.")
+    }
+  })
+}
+
 test "a player who stops reading delays nobody else" with scenarios {
   with_server(() => {
     start_game(["ann", "bob", "cy"])
