@@ -49,12 +49,7 @@ pub fn handle_connection(edit connection: listener.Connection, list: WordList) {
   visit = Visit { client: shared_state.change(Shared, (room, tx) => room.connect(edit tx)) }
   var allowance = rate_limit.Bucket.full(pace, Clock.monotonic())
   address = "{connection.source()}"
-  loop {
-    delivery = shared_state.change(Shared, (room, _) => room.outboxes.collect(visit.client))
-    connection.send(delivery.text)
-    if delivery.is_last { return }
-
-    connection.mark_idle()
+  while deliver(edit connection, visit.client) {
     line = connection.read_line_or(
       max_line_size,
       outboxes.wake_key(visit.client),
@@ -62,18 +57,32 @@ pub fn handle_connection(edit connection: listener.Connection, list: WordList) {
     ) else continue
 
     while allowance.try_take(pace, Clock.monotonic()) is :wait(delay) {
-      connection.flush()
-      if tasks.sleep(delay) is not :woke { return }
+      if not pause(edit connection, visit.client, delay) { return }
     }
 
     while asks_for_seat(line) and not rate.spend(seat_pace, address, 1) {
-      connection.flush()
       delay = Duration.from_ms(rate.remaining(seat_pace, address).wait_ms)
-      if tasks.sleep(delay) is not :woke { return }
+      if not pause(edit connection, visit.client, delay) { return }
     }
 
     if not line.trim().is_empty() { answer(visit.client, line, list) }
   }
+}
+
+// Sends what's in the client's outbox. Returns false if the connection has to end.
+fn deliver(edit connection: listener.Connection, client: Client) -> Bool {
+  delivery = shared_state.change(Shared, (room, _) => room.outboxes.collect(client))
+  connection.send(delivery.text)
+  connection.mark_idle()
+  not delivery.is_last
+}
+
+// Sends the news first, so that a client doesn't fall behind because it's made to wait. Returns
+// false if the connection has to end.
+fn pause(edit connection: listener.Connection, client: Client, delay: Duration) -> Bool {
+  if not deliver(edit connection, client) { return false }
+  connection.flush()
+  tasks.sleep(delay) is :woke
 }
 
 fn asks_for_seat(line: [u8]) -> Bool {
