@@ -1,28 +1,5 @@
 # Notes
 
-## Open questions
-SPEC.md leaves these open. Each says what the program does until the owner decides.
-
-- **Who may turn an owl, and whose is it then?** Anybody may turn any owl, and it keeps its owner.
-  So a turn can hand a row's word to somebody other than the player who moved.
-- **Is a word read backward the same word?** Only if it's spelled the same. STOP and POTS on the
-  same four squares each pay once. NOON pays once, whichever end it's read from.
-- **Who is paid when two owls find the same word on the same squares at once?** The owner of the
-  owl that was placed first.
-- **If an owl's longest word is already paid for, does a shorter one pay?** No.
-- **What is a word worth?** A point for each letter. Points are never taken back.
-- **Where do tiles come from?** There's no bag. A player may place any letter, or an owl, on any
-  empty square.
-- **When does a game end?** When the grid is full, when everyone has passed in a row, or when only
-  one player is left.
-- **Should a game have a longest length?** It has none. Two players who go on turning owls, or one
-  person with two seats, can keep the server's only grid for as long as they like.
-- **Should a full server keep room for a player who was cut off?** It doesn't. If strangers hold all
-  1,000 connections, the player can't rejoin, and is out after two turns. One address on a private
-  network can hold them all.
-- **Should a fast game wait for its watchers?** It doesn't. Programs that move as fast as they may
-  on a large grid can leave a watcher on a slow link so far behind that it's dropped.
-
 ## Rules that must always hold
 1. An owl reads just the letters in front of it, from the far end toward its beak, and never past a
    gap, another owl or the edge.
@@ -34,8 +11,30 @@ SPEC.md leaves these open. Each says what the program does until the owner decid
 7. A player who goes quiet, drops out or stops reading can't hold up the game for good.
 8. A flood from one address can't push a player out of their seat, even if it reconnects.
 9. A connection that has been told goodbye does nothing more.
+10. Every game ends, whatever its players do.
+11. A game never ends for idle turns until each player who's still in has had three since the last
+    tile or payment.
+12. No number of connections or joins from one address keeps a player at another from getting their
+    seat back.
 
 ## Other rules
+- There's no bag of tiles. A player may place any letter, or an owl, on any empty square.
+- Anybody may turn any owl, and it keeps its owner. So a turn can hand a row's word to somebody
+  other than the player who moved.
+- A word is worth a point for each letter. Points are never taken back.
+- A word that's read backward is the same word only if it's spelled the same. STOP and POTS on the
+  same four squares each pay once. NOON pays once, whichever end it's read from.
+- When two owls find the same word on the same squares at once, the owner of the one that was placed
+  first is paid.
+- If an owl's longest word is already paid for, a shorter one doesn't pay.
+- A game ends when only one player is left, the grid is full, everyone has passed in a row, or every
+  player who's still in has three idle turns. The first of those that applies is given as the
+  reason. A game can also end in the last two ways when somebody leaves or is put out.
+- A turn is idle if it places no tile and pays no word: a pass, a turn that runs out, or turning an
+  owl for no points. Placing a tile, or a payment to anybody, wipes out everyone's idle turns.
+  Turning an owl always cancels passes, but it can be a game's last move.
+- While the player to move has two idle turns, "Last round, unless a tile is placed or a word is
+  paid." comes just before the line that says who is to move, wherever the board is shown.
 - Play goes in the order in which players joined. Any seated player can start the game, and it
   starts by itself when the eighth sits down. Nobody can join a game that's on.
 - When a game ends, all its seats are freed. Its board can be looked at until the next one starts.
@@ -56,6 +55,8 @@ SPEC.md leaves these open. Each says what the program does until the owner decid
   is dropped if it falls 64 KB behind, takes nothing that it's sent for a minute, or stops for ten
   minutes partway through a line. When the server is full, a watcher who has never typed anything
   may be dropped to make room for a newcomer.
+- A game doesn't wait for its watchers. Programs that move as fast as they may on a large grid can
+  leave a watcher on a slow link so far behind that it's dropped.
 - An address may ask for a seat, by `join` or `rejoin`, 100 times in a burst and then 10 times a
   second, however many connections it uses. The rest wait, so a flood can delay a rejoin from the
   flooder's own address.
