@@ -1,13 +1,50 @@
 // These tests run the real main on a simulated network and clock, so a wait takes no time and a
 // race can be repeated.
+import net
 import sim
 import tasks
 import server/scenarios { checkpoint, close, send_sigterm, wait, write_bytes, write_bytes_until }
 
+// A scene gives all its clients one key for their address, whichever machine they're on. This makes
+// the key from the address, as a real network does.
+type KeysByAddress {}
+
+KeysByAddress is Net {
+  forward listen,
+    listen_as,
+    accept,
+    connect,
+    connect_public,
+    read,
+    write,
+    write_pieces,
+    write_counted,
+    read_some,
+    peek,
+    write_some,
+    wait_for_any,
+    wait_for_close,
+    bytes_written,
+    unacked_bytes,
+    cancel_on_close,
+    shutdown,
+    cancel_holder,
+    close,
+    reset_on_close,
+    is_open,
+    keep_open,
+    attach_to_task
+
+  fn peer_key(self, socket: net.Conn) -> net.PeerKey? {
+    endpoint = try Sockets.peer_address(socket)?.endpoint()
+    net.PeerKey.of(endpoint.address, 0, false)
+  }
+}
+
 fn with_server(scenario: fn()) {
   scenarios.run(
-    main,
-    settings: ["--listen", "127.0.0.1:8090", "--words", "words.txt", "--size", "4"],
+    () => with Net = KeysByAddress {} { main() },
+    settings: ["--listen", "0.0.0.0:8090", "--words", "words.txt", "--size", "4"],
     files: [("words.txt", "at\ncat\nstop\npots\nnoon\n")],
     scenario,
   )
@@ -514,11 +551,53 @@ test "a full server makes room only by dropping somebody who has never typed" wi
     wait(10s)
     expect receive("silent") == ""
 
-    full = "The server is full. Try again later.\n"
     expect send("newcomer", "check cat\n").ends_with("CAT is in the word list.\n")
     expect receive("silent") == full
     expect write_bytes("latecomer", "check cat\n", 10s).bytes() == full
     expect send("ann", "pass\n").ends_with("bob to move.\n")
+  })
+}
+
+const listed = "CAT is in the word list.\n"
+const full = "The server is full. Try again later.\n"
+
+// The named connections all come from the server's own address. These come from another machine's,
+// one after another, and each sends this text.
+fn connect_from(machine: Str, count: Int, text: Str) -> List<net.Conn> {
+  var sockets = List<net.Conn>()
+  for _ in 0..count {
+    socket = scenarios.host(machine).run_function(() => net.connect("server", 8090))
+    _ = Net.write(socket, text)
+    sockets.push(socket)
+    _ = tasks.sleep(1ms)
+  }
+
+  wait(1s)
+  sockets
+}
+
+// Returns what each of these connections has been sent since it was last asked.
+fn received_by(sockets: [net.Conn]) -> List<Text> {
+  sockets.map(socket => {
+    var bytes = List<u8>()
+    _ = Net.read_some(socket, edit bytes, 64 << 10)
+    bytes.utf8_lossy()
+  })
+}
+
+test "a stranger who opens 1,100 connections can't lock a player out" with scenarios {
+  set_time_limit(120s)
+  with_server(() => {
+    rejoin = join_for_key("ann")
+    _ = send("bob", "join bob\nstart\n")
+    close("ann")
+    held = connect_from("eve", 1100, "check cat\n")
+    replies = received_by(held)
+    expect replies.count(reply => reply.ends_with(listed)) >= 400
+    expect replies.all(reply => reply.ends_with(listed) or reply == full)
+
+    expect send("ann again", rejoin).ends_with("ann is back.\n")
+    expect send("bob", "check cat\n").ends_with(listed)
   })
 }
 
