@@ -601,6 +601,42 @@ test "a stranger who opens 1,100 connections can't lock a player out" with scena
   })
 }
 
+test "however one address holds its connections, a player at another gets back in" with scenarios {
+  set_time_limit(120s)
+  with_server(() => {
+    rejoin = join_for_key("ann")
+    _ = send("bob", "join bob\nstart\n")
+
+    // The last three end the connection, which then lingers for as long as it goes on sending.
+    text = each("", "check c", "join eve\n".repeat(3), "quit\n", "rejoin 0\n", "a".repeat(300))
+    held = connect_from("eve", 1100, text)
+    for _ in 0..2 {
+      for socket in held { _ = Net.write(socket, "a") }
+      wait(1s)
+    }
+
+    // The server hasn't noticed that Ann was cut off, so her old connection makes no room.
+    expect send("ann again", rejoin).ends_with("ann is back.\n")
+    expect send("bob", "check cat\n").ends_with(listed)
+  })
+}
+
+test "a club gets its 400 connections beside a stranger, and there's still room" with scenarios {
+  set_time_limit(120s)
+  with_server(() => {
+    var held = List<net.Conn>()
+    is_stranger_first = each(true, false)
+    if is_stranger_first { held = connect_from("eve", 1100, "check cat\n") }
+    club = connect_from("club", 400, "check cat\n")
+    if not is_stranger_first { held = connect_from("eve", 1100, "check cat\n") }
+    expect received_by(club).all(reply => reply.ends_with(listed))
+    _ = received_by(held)
+
+    expect send("newcomer", "check cat\n").ends_with(listed)
+    expect (received_by(club) + received_by(held)).all(reply => reply == "")
+  })
+}
+
 // Reading the time panics between these two moments, as a change does when memory is short.
 shared type FaultyClock { from: MonotonicTime, until: MonotonicTime }
 
