@@ -55,6 +55,9 @@
   is dropped if it falls 64 KB behind, takes nothing that it's sent for a minute, or stops for ten
   minutes partway through a line. When the server is full, a watcher who has never typed anything
   may be dropped to make room for a newcomer.
+- An address may hold 400 connections, and an IPv6 /48 counts as one address. One more gets "The
+  server is full. Try again later." In a burst of hundreds more, some are reset without that line.
+  Counting connections that are closing, an address can have up to 750.
 - A game doesn't wait for its watchers. Programs that move as fast as they may on a large grid can
   leave a watcher on a slow link so far behind that it's dropped.
 - An address may ask for a seat, by `join` or `rejoin`, 100 times in a burst and then 10 times a

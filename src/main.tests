@@ -546,8 +546,10 @@ test "a full server makes room only by dropping somebody who has never typed" wi
   with_server(() => {
     start_game(["ann", "bob"])
     catch_up(["silent"])
-    replies = tasks.map_index(997, max_tasks: 50, at => send("watcher-{at}", "check cat\n"))
-    expect replies.all(reply => reply.ends_with("CAT is in the word list.\n"))
+    var watchers = connect_from("club", 400, "check cat\n")
+    watchers.append(connect_from("school", 400, "check cat\n"))
+    watchers.append(connect_from("library", 197, "check cat\n"))
+    expect received_by(watchers).all(reply => reply.ends_with(listed))
     wait(10s)
     expect receive("silent") == ""
 
@@ -634,6 +636,16 @@ test "a club gets its 400 connections beside a stranger, and there's still room"
 
     expect send("newcomer", "check cat\n").ends_with(listed)
     expect (received_by(club) + received_by(held)).all(reply => reply == "")
+  })
+}
+
+test "an address over its share is told so, until one of its connections ends" with scenarios {
+  with_server(() => {
+    var club = connect_from("club", 400, "check cat\n")
+    expect received_by(connect_from("club", 1, each("", "check cat\n"))) == [full]
+    _ = club.pop()
+    wait(1s)
+    expect received_by(connect_from("club", 1, "check cat\n"))[0].ends_with(listed)
   })
 }
 

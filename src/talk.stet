@@ -5,6 +5,7 @@ import shared_state { Tx }
 import tasks
 import server/listener
 import server/rate
+import server/slots
 import ./command { Command }
 import ./game
 import ./grid
@@ -23,11 +24,16 @@ const pace = rate_limit.BucketLimit { n: 20, per: 1s, burst: 200 }
 // are both announced, which is why this is half of `pace`.
 const seat_pace = rate.Rate { name: "seats", n: 10, per: 1s, burst: 100 }
 
+// A club may share one address, and two that are at their limit still leave room for others.
+const share = slots.Limit { name: "connections", max_per_key: 400 }
+
 pub const options: listener.Options = listener.Options {
   shutdown_timeout: 4s,
   idle_timeout: forever,  // A client may only watch. TCP keepalive drops a dead one.
   read_timeout: 10m,
   max_connections: 1000,
+  // This counts connections that are closing too, but applies only once 750 are taken.
+  max_per_address: share.max_per_key,
   files_per_connection: 0,
   memory_per_connection: 256 << 10,
   limits: tasks.Limits { cpu: :per_slice(10s), memory: 16 << 20 },
@@ -41,6 +47,21 @@ fn disconnect(client: Client) {
 }
 
 pub fn handle_connection(edit connection: listener.Connection, list: WordList) {
+  address = "{connection.source()}"
+  slots.try_run(share, address, () => converse(edit connection, address, list))
+    else turn_away(connection.socket)
+}
+
+// The listener would keep this open for seconds, and in a flood it would then reset the next ones
+// without a word. Closing it with input unread would reset it too.
+fn turn_away(socket: net.ConnId) {
+  send_goodbye(socket, :full)
+  var ignored = List<u8>()
+  _ = tasks.limit_waits(100ms, () => Net.read(socket, edit ignored, max_line_size))
+  Net.close(socket)
+}
+
+fn converse(edit connection: listener.Connection, address: Str, list: WordList) {
   // A connection acts only as the client that it was given, and is sent only that client's
   // messages.
   claim before obey(client: who) { Room.connect returned who }
@@ -48,7 +69,6 @@ pub fn handle_connection(edit connection: listener.Connection, list: WordList) {
 
   visit = Visit { client: shared_state.change(Shared, (room, tx) => room.connect(edit tx)) }
   var allowance = rate_limit.Bucket.full(pace, Clock.monotonic())
-  address = "{connection.source()}"
   while deliver(edit connection, visit.client) {
     line = connection.read_line_or(
       max_line_size,
