@@ -546,10 +546,7 @@ test "a full server makes room only by dropping somebody who has never typed" wi
   with_server(() => {
     start_game(["ann", "bob"])
     catch_up(["silent"])
-    var watchers = connect_from("club", 400, "check cat\n")
-    watchers.append(connect_from("school", 400, "check cat\n"))
-    watchers.append(connect_from("library", 197, "check cat\n"))
-    expect received_by(watchers).all(reply => reply.ends_with(listed))
+    watchers = crowd(997)
     wait(10s)
     expect receive("silent") == ""
 
@@ -557,6 +554,18 @@ test "a full server makes room only by dropping somebody who has never typed" wi
     expect receive("silent") == full
     expect write_bytes("latecomer", "check cat\n", 10s).bytes() == full
     expect send("ann", "pass\n").ends_with("bob to move.\n")
+    expect received_by(watchers).all(reply => reply.ends_with("bob to move.\n"))
+  })
+}
+
+test "a full server doesn't drop somebody who is partway through their first line" with scenarios {
+  set_time_limit(120s)
+  with_server(() => {
+    _ = send("ann", "check c")
+    _watchers = crowd(999)
+    wait(10s)
+    expect write_bytes("latecomer", "check cat\n", 10s).bytes() == full
+    expect send("ann", "at\n") == listed
   })
 }
 
@@ -585,6 +594,17 @@ fn received_by(sockets: [net.Conn]) -> List<Text> {
     _ = Net.read_some(socket, edit bytes, 64 << 10)
     bytes.utf8_lossy()
   })
+}
+
+// Connects this many watchers, from several addresses. Each has typed a line, and had its answer.
+fn crowd(count: Int) -> List<net.Conn> {
+  var watchers = List<net.Conn>()
+  for first in 0..count by 400 {
+    watchers.append(connect_from("club-{first}", min(count - first, 400), "check cat\n"))
+  }
+
+  expect received_by(watchers).all(reply => reply.ends_with(listed))
+  watchers
 }
 
 test "a stranger who opens 1,100 connections can't lock a player out" with scenarios {
