@@ -569,6 +569,25 @@ test "a full server doesn't drop somebody who is partway through their first lin
   })
 }
 
+test "nobody who has typed anything is dropped, however little or slowly" with scenarios {
+  set_time_limit(120s)
+  with_server(() => {
+    beginnings = [" ", "c", "\n", "check cat\n", "join ann\n", "check cat\nc"]
+    for at, text in beginnings { _ = send("typist-{at}", text) }
+
+    // With three of these, a line has taken longer than anyone may stop for.
+    for _ in 0..each(0, 3) {
+      wait(6m)
+      for at in 0..beginnings.size { _ = send("typist-{at}", "a") }
+    }
+
+    _watchers = crowd(1000 - beginnings.size)
+    wait(10s)
+    expect write_bytes("latecomer", "check cat\n", 10s).bytes() == full
+    for at in 0..beginnings.size { expect not write_bytes("typist-{at}", "", 1s).is_closed() }
+  })
+}
+
 const listed = "CAT is in the word list.\n"
 const full = "The server is full. Try again later.\n"
 
