@@ -54,7 +54,7 @@
 - The server takes 1,000 connections. After a burst of 200 lines, each is slowed to 20 a second. One
   is dropped if it falls 64 KB behind, takes nothing that it's sent for a minute, or stops for ten
   minutes partway through a line. When the server is full, a watcher who has never typed anything
-  may be dropped to make room for a newcomer.
+  may be dropped to make room for a newcomer. Nobody else is.
 - An address may hold 400 connections, and an IPv6 /48 counts as one address. One more gets "The
   server is full. Try again later." In a burst of hundreds more, some are reset without that line.
   Counting connections that are closing, an address can have up to 750.

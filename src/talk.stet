@@ -70,12 +70,7 @@ fn converse(edit connection: listener.Connection, address: Str, list: WordList) 
   visit = Visit { client: shared_state.change(Shared, (room, tx) => room.connect(edit tx)) }
   var allowance = rate_limit.Bucket.full(pace, Clock.monotonic())
   while deliver(edit connection, visit.client) {
-    line = connection.read_line_or(
-      max_line_size,
-      outboxes.wake_key(visit.client),
-      () => shared_state.read(Shared, room => room.outboxes.has_output(visit.client)),
-    ) else continue
-
+    line = next_line(edit connection, visit.client) else continue
     while allowance.try_take(pace, Clock.monotonic()) is :wait(delay) {
       if not pause(edit connection, visit.client, delay) { return }
     }
@@ -87,6 +82,25 @@ fn converse(edit connection: listener.Connection, address: Str, list: WordList) 
 
     if not line.trim().is_empty() { answer(visit.client, line, list) }
   }
+}
+
+// Returns none if there may be news to send first. Once the client has typed anything, a full
+// listener can't drop it.
+fn next_line(edit connection: listener.Connection, client: Client) -> List<u8>? {
+  // With no time allowed, the read comes back as soon as the first line has been begun.
+  has_typed = connection.evict_when_full is :never
+  connection.read_timeout = if has_typed { options.read_timeout } else { 0s }
+  line = connection.read_line_or(
+    max_line_size,
+    outboxes.wake_key(client),
+    () => shared_state.read(Shared, room => room.outboxes.has_output(client)),
+  ) catch :idle {
+    if has_typed { fail listener.EndReason.idle }
+    none
+  }
+
+  if line is not none or connection.buffered_size() > 0 { connection.evict_when_full = :never }
+  line
 }
 
 // Sends what's in the client's outbox. Returns false if the connection has to end.
