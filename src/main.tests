@@ -642,6 +642,22 @@ test "a stranger who opens 1,100 connections can't lock a player out" with scena
   })
 }
 
+test "a flood of joins doesn't delay a rejoin from another address" with scenarios {
+  set_time_limit(120s)
+  with_server(() => {
+    rejoin = join_for_key("ann")
+    _ = send("bob", "join bob\nstart\n")
+    _held = connect_from("eve", 400, "join eve\n".repeat(100))
+    for _ in 0..3 {
+      close("ann")
+      start = checkpoint()
+      reply = write_bytes_until("ann", rejoin, 1s, reply => reply.bytes().contains("is back"))
+      expect reply.bytes().ends_with("ann is back.\n")
+      expect checkpoint().at - start.at < 1000
+    }
+  })
+}
+
 test "however one address holds its connections, a player at another gets back in" with scenarios {
   set_time_limit(120s)
   with_server(() => {
