@@ -1,0 +1,84 @@
+#!/usr/bin/env python3
+# A stranger at a second address can't keep Ann from her seat on the built server. The scenes test
+# that too, but with a stand-in for the way that the real network tells addresses apart. This is in
+# Python because it has to choose the address that a connection comes from.
+import contextlib
+import os
+import resource
+import socket
+import subprocess
+import sys
+import time
+
+PORT = int(os.environ["PORT"])
+HOME, STRANGER = "127.0.0.1", "127.0.0.2"
+LISTED = "CAT is in the word list.\n"
+
+
+def connect(address):
+    return socket.create_connection((HOME, PORT), timeout=30, source_address=(address, 0))
+
+
+# Sends a line, and returns what arrives until the marker does or the connection ends.
+def ask(client, line, marker):
+    text = ""
+    with contextlib.suppress(ConnectionError):
+        client.sendall(line.encode())
+        while marker not in text and (more := client.recv(4096)):
+            text += more.decode()
+    return text
+
+
+# Starts a game on a fresh server. Gives Ann's and Bob's connections, and Ann's way back in.
+@contextlib.contextmanager
+def game():
+    command = [os.environ["PROGRAM"], "--listen", f"{HOME}:{PORT}", "--words", "words.txt"]
+    with subprocess.Popen(command, stdout=subprocess.PIPE) as server:
+        try:
+            server.stdout.readline()
+            ann, bob = connect(HOME), connect(HOME)
+            rejoin = ask(ann, "join ann\n", "sits down").split("type: ")[1].splitlines()[0] + "\n"
+            assert "ann to move" in ask(bob, "join bob\nstart\n", "to move")
+            yield ann, bob, rejoin
+        finally:
+            server.kill()
+
+
+def hold_connections():
+    with game() as (ann, bob, rejoin):
+        ann.close()
+        held, answered = [], 0
+        for _ in range(1100):
+            held.append(connect(STRANGER))
+            answered += ask(held[-1], "check cat\n", LISTED).endswith(LISTED)
+        assert answered >= 400, answered
+        assert "ann is back" in ask(connect(HOME), rejoin, "ann is back")
+        assert LISTED in ask(bob, "check cat\n", LISTED)
+
+
+def flood_joins():
+    with game() as (ann, _bob, rejoin):
+        held = [connect(STRANGER) for _ in range(400)]
+        for client in held:
+            client.sendall(b"join eve\n" * 100)
+        time.sleep(1)
+        for _ in range(3):
+            ann.close()
+            start = time.monotonic()
+            ann = connect(HOME)
+            assert "ann is back" in ask(ann, rejoin, "ann is back")
+            assert time.monotonic() - start < 1
+
+
+try:
+    socket.socket().bind((STRANGER, 0))
+    resource.setrlimit(resource.RLIMIT_NOFILE, (2048, resource.getrlimit(resource.RLIMIT_NOFILE)[1]))
+except (OSError, ValueError) as error:
+    with open(os.environ["SKIP_FILE"], "w") as reason:
+        reason.write(f"this needs the address {STRANGER} and 2,048 open files: {error}")
+    sys.exit()
+
+with open("words.txt", "w") as words:
+    words.write("at\ncat\n")
+hold_connections()
+flood_joins()
