@@ -5,6 +5,7 @@ import ./words { Letter, WordList }
 
 pub const min_players = 2
 pub const max_players = 8  // An owl is drawn with its owner's number, in one digit.
+pub const max_idle_turns = 3
 
 pub type Move = letter(Square, Letter) | owl(Square, Facing) | turn(Square, Facing) | pass
 
@@ -15,9 +16,11 @@ pub table Refusal | advice: Str {
 
 // A player stays `passed` until somebody changes the grid.
 pub type Status = playing | passed | out
-pub data Player { name: Text, status: Status = :playing }
 
-pub type Ending = one_player_left | grid_full | everyone_passed
+// A turn is idle if it places no tile and pays no word. They're counted from the last that wasn't.
+pub data Player { name: Text, status: Status = :playing, idle_turns: Size = 0 }
+
+pub type Ending = one_player_left | grid_full | everyone_passed | everyone_idle
 
 pub type Game {
   pub readonly grid: Grid,
@@ -79,14 +82,19 @@ spec fn has_rivals(players: [Player]) -> Bool {
 pub fn Game.ending(self) -> Ending? {
   claim (result == :one_player_left) == not has_rivals(@players)
   claim (result == :grid_full) == (has_rivals(@players) and @grid.is_full())
-  claim (result is none)
-    == (has_rivals(@players)
-      and not @grid.is_full()
-      and any player in @players { player.status is :playing })
+  spec has_room_and_rivals = has_rivals(@players) and not @grid.is_full()
+  spec have_all_passed = every player in @players { player.status is not :playing }
+  spec are_all_idle = every player in @players { player.status is :out or player.idle_turns >= 3 }
+  claim (result == :everyone_passed) == (has_room_and_rivals and have_all_passed)
+  claim (result is none) == (has_room_and_rivals and not have_all_passed and not are_all_idle)
 
   if @players.count(player => player.status is not :out) < min_players { return :one_player_left }
   if @grid.is_full() { return :grid_full }
   if @players.all(player => player.status is not :playing) { return :everyone_passed }
+  if @players.all(player => player.status is :out or player.idle_turns >= max_idle_turns) {
+    return :everyone_idle
+  }
+
   none
 }
 
@@ -136,6 +144,22 @@ spec fn counts_passes(before: [Player], after: [Player], player: Size, move: Mov
   }
 }
 
+// Says that an idle turn counts for its own player alone, and that any other wipes out everyone's.
+spec fn counts_idle_turns(before: Game, after: Game) -> Bool {
+  is_idle = after.grid.tiles.size == before.grid.tiles.size
+    and after.ledger.paid.size == before.ledger.paid.size
+  after.players.size == before.players.size and every at, was in before.players {
+    after.players[at].idle_turns
+      == if not is_idle {
+        0
+      } else if at == before.turn {
+        was.idle_turns + 1
+      } else {
+        was.idle_turns
+      }
+  }
+}
+
 pub fn Game.play(edit self, list: WordList, player: Size, move: Move) {
   claim succeeds == ((old self).ending() is none and player == old @turn and fits(move, old @grid))
   claim if fails { identical(self, old self) }
@@ -148,10 +172,17 @@ pub fn Game.play(edit self, list: WordList, player: Size, move: Move) {
   claim if succeeds { pays_oldest_owls(old @ledger, @ledger, @grid, list) }
   claim if succeeds { is_next(@players, player, @turn) }
   claim if succeeds { counts_passes(old @players, @players, player, move) }
+  claim if succeeds { counts_idle_turns(old self, self) }
 
-  // Nobody moves twice running, and a move that changes the grid can be answered if there's room.
+  // Nobody moves twice running, and a move that changes the grid can be answered if there's room,
+  // unless it turns an owl for no points as its player's last idle turn.
   claim if succeeds { @turn != player }
-  claim if succeeds and move is not :pass and not @grid.is_full() { @ending() is none }
+  claim if succeeds and move is not :pass and not @grid.is_full() {
+    @ending() is none
+      or (move is :turn(_, _)
+        and @ledger.paid == (old @ledger).paid
+        and @ending() == :everyone_idle)
+  }
 
   if @ending() is not none { fail Refusal.game_over }
   if player != @turn { fail Refusal.not_your_turn }
@@ -170,13 +201,21 @@ pub fn Game.play(edit self, list: WordList, player: Size, move: Move) {
     }
   }
 
+  paid_before = @ledger.paid.size
   @ledger.settle(@grid, list)
+  if move is :pass | :turn(_, _) and @ledger.paid.size == paid_before {
+    @players[player].idle_turns += 1
+  } else {
+    for edit other in @players { other.idle_turns = 0 }
+  }
+
   @turn = next_player(@players, player)
 }
 
 // Says that the player whose turn it was has passed, and that it's somebody else's now.
 pub spec fn is_skipped(before: Game, after: Game) -> Bool {
   counts_passes(before.players, after.players, before.turn, :pass)
+    and counts_idle_turns(before, after)
     and is_next(after.players, before.turn, after.turn)
     and after.turn != before.turn
 }
@@ -188,6 +227,7 @@ pub fn Game.skip_turn(edit self) {
   claim is_skipped(old self, self)
 
   @players[@turn].status = :passed
+  @players[@turn].idle_turns += 1
   @turn = next_player(@players, @turn)
 }
 

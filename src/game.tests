@@ -93,3 +93,35 @@ test "the game ends if the only player who hasn't passed leaves" {
   expect game.ending() == :everyone_passed
   expect game.leaders() == [0, 1]
 }
+
+// The players take this many turns, in which they turn the owl on a1 up and down.
+fn Game.dither(edit self, turns: Int) {
+  for _ in 0..turns {
+    is_up = @grid.tiles.get(square("a1")) is some(:owl(_, :up))
+    @move(:turn(square("a1"), if is_up { :down } else { :up }))
+  }
+}
+
+test "the game ends when everyone has had three idle turns, and not before" {
+  player_count = each(2..=8)
+  var game = Game.new(3, List.filled_by(player_count, at => "player {at}"))
+  game.move(:owl(square("a1"), :up))
+  game.dither(3 * player_count - 1)
+  expect game.ending() is none
+  game.dither(1)
+  expect game.ending() == :everyone_idle
+}
+
+test "an older reason for the end comes before idle turns" {
+  var passed = Game.new(3, ["ann", "bob"])
+  passed.move(:owl(square("a1"), :up))
+  passed.dither(4)
+  var deserted = copy passed
+  passed.move(:pass)
+  passed.move(:pass)
+  expect passed.ending() == :everyone_passed
+
+  deserted.dither(1)
+  deserted.retire(0)
+  expect deserted.ending() == :one_player_left
+}

@@ -21,6 +21,8 @@ type Model {
   line: List<Int>,
   // Who has passed since the grid last changed.
   passed: Set<Int> = Set(),
+  // Who took each of the turns since the last tile or payment.
+  idlers: List<Int> = [],
 }
 
 fn Model.new(player_count: Size) -> Model {
@@ -33,8 +35,11 @@ fn Model.ending(self) -> Ending? {
   if @line.size == 1 { return :one_player_left }
   if @letters.size + @owls.size == side * side { return :grid_full }
   if @passed.has_all(Set.of(@line)) { return :everyone_passed }
+  if @line.all(player => @idle_turns(player) >= 3) { return :everyone_idle }
   none
 }
+
+fn Model.idle_turns(self, player: Int) -> Int { @idlers.count(idler => idler == player) }
 
 fn Model.winners(self) -> List<Int> {
   best = @line.map(player => @scores[player]).max()
@@ -43,6 +48,7 @@ fn Model.winners(self) -> List<Int> {
 
 // Returns false if the move isn't allowed.
 fn Model.play(edit self, move: Move) -> Bool {
+  before = (@letters.size, @owls.size, @scores.sum())
   match move {
     :letter(square, letter) => {
       if not @is_free(square) { return false }
@@ -68,6 +74,8 @@ fn Model.play(edit self, move: Move) -> Bool {
   mover = @line.remove(0)
   @line.push(mover)
   if move is :pass { @passed.add(mover) } else { @passed = Set() }
+  is_idle = before == (@letters.size, @owls.size, @scores.sum())
+  if is_idle { @idlers.push(mover) } else { @idlers.clear() }
   true
 }
 
@@ -109,6 +117,14 @@ fn random_move(edit rng: random.Rng) -> Move {
   }
 }
 
+// Doesn't risk a third idle turn on an owl, which would end most games early.
+fn lively_move(edit rng: random.Rng, model: Model) -> Move {
+  loop {
+    move = random_move(edit rng)
+    if move is not :turn(_, _) or model.idle_turns(model.turn()) < 2 { return move }
+  }
+}
+
 // Makes a move in both, and checks that they still agree.
 fn play_both(edit game: Game, edit model: Model, move: Move) {
   is_accepted = {
@@ -131,7 +147,10 @@ fn expect_agreement(game: Game, model: Model) {
 
 test "whole games agree with the model" (seed: Int) {
   var rng = random.new(seed), model = Model(3), game = Game.new(side, names[..3])
-  while model.ending() is none { play_both(edit game, edit model, random_move(edit rng)) }
+  while model.ending() is none {
+    play_both(edit game, edit model, lively_move(edit rng, model))
+  }
+
   expect game.ending() == :grid_full
 }
 
@@ -149,9 +168,32 @@ test "games in which players pass and leave agree with the model" (seed: Int) {
       passes_to_come -= 1
       play_both(edit game, edit model, :pass)
     } else {
-      play_both(edit game, edit model, random_move(edit rng))
+      play_both(edit game, edit model, lively_move(edit rng, model))
     }
   }
 
   expect game.play(list, game.turn, :pass) fails Refusal.game_over
+}
+
+test "games that run out of steam agree with the model" (seed: Int) {
+  var rng = random.new(seed)
+  player_count = 2 + rng.below(7)
+  var model = Model(player_count), game = Game.new(side, names[..player_count])
+  tile_count = rng.below(side * side)
+  while model.ending() is none {
+    move = random_move(edit rng)
+    match rng.below(200) {
+      0 => game.retire(model.line.remove(rng.below(model.line.size)))
+      1 | 2 => play_both(edit game, edit model, :pass)
+      3 | 4 => {
+        game.skip_turn()
+        _ = model.play(:pass)
+      }
+      else => if move is :turn(_, _) or game.grid.tiles.size < tile_count {
+        play_both(edit game, edit model, move)
+      }
+    }
+
+    expect_agreement(game, model)
+  }
 }

@@ -129,7 +129,7 @@ spec fn is_fresh(game: Game, side: Side) -> Bool {
     and game.grid.tiles.is_empty()
     and game.ledger.paid.is_empty()
     and game.turn == 0
-    and every player in game.players { player.status is :playing }
+    and every player in game.players { player.status is :playing and player.idle_turns == 0 }
 }
 
 // Seats move up when somebody leaves before a game, so this goes by their names.

@@ -92,6 +92,7 @@ fn status(game: Game) -> Text {
     :one_player_left => "only one player is left"
     :grid_full => "the grid is full"
     :everyone_passed => "everyone passed"
+    :everyone_idle => "three rounds without a tile or a word"
   }
 
   names = game.leaders().map(at => game.players[at].name)
