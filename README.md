@@ -17,6 +17,11 @@ dictionary makes a better game. `--size 9` sets the grid's side (3 to 26, or 7 b
 A server has one grid, and keeps its game in memory only. Anyone who can reach the port can watch or
 take a free seat, and nothing is encrypted.
 
+It takes 1,000 connections, and 400 from any one address, so one stranger can't keep a player from
+rejoining. There are two limits to that. Many addresses together can still fill the server, and as
+few as three will do. And a flooder who shares a player's address can delay or block that player's
+rejoin.
+
 ## Playing
 
 Connect with any line-by-line client, such as `nc 127.0.0.1 7777`. `help` lists the commands.
@@ -38,8 +43,13 @@ Bob has turned Ann's owl, which hands her the row:
       1  C  A  T <1  .  .  .
       2  2> .  .  .  .  .  .
 
-An owl is drawn as its owner's number and a beak. The best score wins when the grid is full or
-everyone has passed. NOTES.md has the finer rules.
+An owl is drawn as its owner's number and a beak. The best score wins when the grid is full,
+everyone has passed, or the game has gone idle.
+
+A turn is idle if it places no tile and pays no word: a pass, a turn that runs out, or turning an
+owl for no points. The game ends as soon as every player who's still in has three, and the board
+warns of the last round. A tile, or a payment to anybody, wipes out everyone's idle turns. NOTES.md
+has the finer rules.
 
 ## What's proved, and what's tested
 

@@ -35,6 +35,9 @@ pub const help = """
   listed word that ends at its beak. A word pays only once on the same squares.
   You may turn anybody's owl, but it stays theirs.
 
+  A turn is idle if it places no tile and pays no word. The game ends once every
+  player has three idle turns. A tile or a payment wipes out everyone's.
+
   On your turn:
     letter c4 t      put a letter on an empty square
     owl d4 left      put your owl on an empty square: up, down, left or right

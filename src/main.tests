@@ -304,6 +304,7 @@ test "a game that everyone ignores ends, and frees its seats" with scenarios {
   })
 }
 
+const warning = "Last round, unless a tile is placed or a word is paid.\n"
 const idle_ending = "Game over: three rounds without a tile or a word."
 
 // The players take turns to make these moves. Returns what the last one's player is sent for it.
@@ -323,8 +324,24 @@ fn take_turns(names: [Str], moves: [Str]) -> Text {
 fn reach_last_turn() {
   start_game(["ann", "bob"])
   moves = ["owl d1 down", "turn d1 left", "pass", "turn d1 down", "pass", "turn d1 left"]
-  expect take_turns(["ann", "bob"], moves).ends_with("ann to move.\n")
+  expect take_turns(["ann", "bob"], moves).ends_with("{warning}ann to move.\n")
   catch_up(["ann"])
+}
+
+test "the board warns of the last round once the player to move has two idle turns" with scenarios {
+  with_server(() => {
+    start_game(["ann", "bob"])
+    catch_up(["watcher"])
+    _ = take_turns(["ann", "bob"], ["owl d1 down", "turn d1 left", "pass", "turn d1 down"])
+    expect not receive("watcher").contains(warning)
+
+    ending = "[2] bob 0\n{warning}bob to move.\n"
+    expect send("ann", "pass\n").ends_with(ending)
+    expect receive("watcher").ends_with(ending)
+    expect send("watcher", "board\n").ends_with(ending)
+    expect receive("newcomer").ends_with(ending)
+    expect send("watcher", "help\n").contains("three idle turns")
+  })
 }
 
 test "a game ends after three idle rounds, and frees its seats" with scenarios {
@@ -348,7 +365,7 @@ test "a tile wipes out everyone's idle turns" with scenarios {
     reach_last_turn()
     expect send("ann", "letter a1 c\n").ends_with("[2] bob 0\nbob to move.\n")
     moves = ["turn d1 up", "turn d1 down", "turn d1 up", "turn d1 down", "turn d1 up"]
-    expect take_turns(["bob", "ann"], moves).ends_with("ann to move.\n")
+    expect take_turns(["bob", "ann"], moves).ends_with("{warning}ann to move.\n")
     expect send("ann", "turn d1 down\n").contains(idle_ending)
   })
 }
@@ -360,7 +377,7 @@ test "a payment to anybody wipes out idle turns, but a word that's paid for does
     start_game(names)
     moves = ["owl d1 down", "letter b1 a", "letter c1 t", "turn d1 up", "pass", "turn d1 down"]
     _ = take_turns(names, moves)
-    expect take_turns(names, ["pass"]).ends_with("bob to move.\n")
+    expect take_turns(names, ["pass"]).ends_with("{warning}bob to move.\n")
     expect send("bob", "turn d1 left\n").ends_with("[1] ann 2   [2] bob 0\nann to move.\n")
 
     away_and_back = ["turn d1 up", "turn d1 left"]
@@ -389,7 +406,8 @@ test "the game ends if the only player with an idle turn left leaves or is put o
     _ = take_turns(["bob", "cy"], ["turn d1 down", "turn d1 up"])
     is_put_out = each(false, true)
     if is_put_out { wait(181s) } else { _ = send("ann", "turn d1 down\n") }
-    expect take_turns(["bob", "cy"], ["turn d1 left", "turn d1 down"]).ends_with("ann to move.\n")
+    expect take_turns(["bob", "cy"], ["turn d1 left", "turn d1 down"])
+      .ends_with("{warning}ann to move.\n")
 
     if is_put_out { wait(181s) } else { _ = send("ann", "leave\n") }
     expect receive("bob").contains("{idle_ending} bob and cy share the win.\n")

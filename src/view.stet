@@ -1,5 +1,5 @@
 // Draws a game as plain text. Each function that returns lines ends them with a newline.
-import ./game { Game, Move }
+import ./game { Game, Move, max_idle_turns }
 import ./grid { Coordinate, Grid, Square, Tile }
 import ./scoring { Find }
 
@@ -86,9 +86,20 @@ pub fn readings(game: Game) -> Text {
   if text.is_empty() { "There are no owls yet.\n" } else { text }
 }
 
+fn prompt(game: Game) -> Text {
+  player = game.players[game.turn]
+  warning = if player.idle_turns == max_idle_turns - 1 {
+    "Last round, unless a tile is placed or a word is paid.\n"
+  } else {
+    ""
+  }
+
+  "{warning}{player.name} to move.\n"
+}
+
 // Says whose move it is, or how the game ended.
 fn status(game: Game) -> Text {
-  reason = match game.ending() else return "{game.players[game.turn].name} to move.\n" {
+  reason = match game.ending() else return prompt(game) {
     :one_player_left => "only one player is left"
     :grid_full => "the grid is full"
     :everyone_passed => "everyone passed"
