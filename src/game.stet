@@ -40,6 +40,10 @@ pub type Game {
   // The turn never rests with a player who has left.
   claim @players[@turn].status is not :out
 
+  // Idle turns go around the table evenly, so nobody gets a fourth.
+  claim idle_in_step(@players, @turn)
+  claim every player in @players { player.idle_turns <= 3 }
+
   // Points are never taken back.
   claim every method { @ledger.paid.starts_with((old @ledger).paid) }
 
@@ -55,6 +59,19 @@ pub type Game {
 
   // A result is final.
   claim every method { (old self).ending() is none or identical(self, old self) }
+
+// Says that, of two players who are still in, the one whose turn comes later has had as many idle
+// turns as the other, or one more.
+spec fn idle_in_step(players: [Player], turn: Int) -> Bool {
+  every first, sooner in players {
+    every second, later in players {
+      is_before = if first < turn { first < second < turn } else { second > first or second < turn }
+      if is_before and sooner.status is not :out and later.status is not :out {
+        sooner.idle_turns <= later.idle_turns <= sooner.idle_turns + 1
+      }
+    }
+  }
+}
 
 pub fn Game.new(side: Side, names: [Text]) -> Game {
   require min_players <= names.size <= max_players
