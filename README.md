@@ -74,8 +74,12 @@ Turns and results:
 - The room keeps the game that the move produced, and that's the one it announces. Connecting,
   joining, leaving, rejoining and the clock never change a game's tiles or payments.
 - If a player leaves on their turn, it goes to the next who's still in. Otherwise it stays put.
-- A game ends just when one player is left, every square has a tile, or everyone who's still in has
-  passed since the grid last changed. After that it never changes.
+- A move that places no tile and pays no word adds one idle turn to its own player, and so does a
+  turn that runs out, unless it puts them out. Any other move wipes out everyone's. A game starts
+  with none, and a leaver changes nobody else's.
+- A game ends just when one player is left, every square has a tile, everyone who's still in has
+  passed since the grid last changed, or each of them has three idle turns. Its reason is the first
+  of those that applies. After that it never changes.
 - The winners are exactly the players who are still in and have the best score among those. There's
   always at least one.
 
@@ -100,6 +104,9 @@ The clock:
   does nothing.
 - So a game that nobody plays ends, within two turns for each player, as long as the clock keeps
   looking.
+- Every game ends, whatever its players do, as long as the clock keeps looking: there's a limit to
+  how many moves, missed turns and leavers it can have. The limit that's proved is far too large to
+  say how long a game takes.
 
 While memory lasts, neither the clock nor a command panics, except perhaps as it adds to an outbox
 that's missing or whose count overflows. The proof leaves out parsing, connecting, disconnecting and
@@ -113,7 +120,7 @@ doesn't cover the line that hands a key out, or the one that a player types to u
 ### Only tested
 
 - Reading the word list and looking a word up in it, reading commands, and the text that players
-  see, including the drawing of the board and the list of payments.
+  see, including the drawing of the board, the warning of the last round and the list of payments.
 - That each command reaches the room, that the clock looks every second, and that replies and
   announcements reach their clients, in order.
 - That no key reaches the log, and that no reply depends on one: random sessions are run twice with
@@ -121,7 +128,10 @@ doesn't cover the line that hands a key out, or the one that a player types to u
 - That seats keep their order when somebody leaves before a game, and that a goodbye closes its
   connection.
 - That the clock tries again a second after a panic, which undoes its change.
-- Slow and flooding clients, a full server, and races between players and with the clock.
+- Slow and flooding clients, and races between players and with the clock.
+- That no number of connections or joins from one address keeps out a player at another, that the
+  server takes 1,000 connections, and that nobody who has typed is dropped to make room.
 
-Random games, with passes and leavers, are compared with a plain model of the spec. A script plays
-the largest game on the built server, with a million words.
+Random games, with passes, idle turns and leavers, are compared with a plain model of the spec. One
+script plays the largest game on the built server, with a million words, and another floods it from
+a second address.

@@ -1,6 +1,8 @@
 // One game: whose turn it is, what a move does, and who wins.
-import ./grid { Facing, Grid, Side, Square, Tile }
-import ./scoring { Ledger, is_settled, pays_oldest_owls }
+part proofs/game
+
+import ./grid { Facing, Grid, Side, Square, Tile, is_ahead, max_side, number_of }
+import ./scoring { Find, Ledger, is_settled, pays_oldest_owls }
 import ./words { Letter, WordList }
 
 pub const min_players = 2
@@ -37,6 +39,9 @@ pub type Game {
   }
   claim every find in @ledger.paid { find.owner < @players.size }
 
+  // A word that was paid for is still on the grid.
+  claim every find in @ledger.paid { is_spelled(find, @grid) }
+
   // The turn never rests with a player who has left.
   claim @players[@turn].status is not :out
 
@@ -55,6 +60,12 @@ pub type Game {
     @players.size == (old @players).size and every at, was in old @players {
       @players[at].name == was.name and (was.status is not :out or @players[at].status is :out)
     }
+  }
+
+  // Every game ends: each change uses up a step, and `steps_run_out` says that they can't go
+  // below zero.
+  claim every method {
+    identical(self, old self) or @steps_left() < (old self).steps_left()
   }
 
   // A result is final.

@@ -55,6 +55,13 @@ pub type Room {
     if old @game is some(was) and was.ending() is none { identical(@game, old @game) }
   }
 
+  // A game that's on is never replaced or wound back, so it can't go on for good.
+  claim every method except [publish] {
+    if old @game is some(was) and was.ending() is none {
+      @game is some(game) and (identical(game, was) or game.steps_left() < was.steps_left())
+    }
+  }
+
   // A new turn gets the whole of its time.
   claim every method {
     if turn_of(@game) is some(turn) and turn_of(old @game) != turn {

@@ -2,7 +2,7 @@
 part of grid
 
 // Numbers the squares from 0, row by row.
-spec fn number_of(square: Square, side: Side) -> Int { square.row * side + square.column }
+pub spec fn number_of(square: Square, side: Side) -> Int { square.row * side + square.column }
 
 proof fn number_is_used(grid: Grid, number: Int) {
   require 0 <= number < grid.side * grid.side
