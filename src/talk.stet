@@ -47,6 +47,11 @@ fn disconnect(client: Client) {
 }
 
 pub fn handle_connection(edit connection: listener.Connection, list: WordList) {
+  // A connection acts only as the client that it was given, and is sent only that client's
+  // messages.
+  claim before obey(client: who) { Room.connect returned who }
+  claim before Outboxes.collect(client: who) { Room.connect returned who }
+
   address = "{connection.source()}"
   slots.try_run(share, address, () => converse(edit connection, address, list))
     else turn_away(connection.socket)
@@ -62,11 +67,6 @@ fn turn_away(socket: net.ConnId) {
 }
 
 fn converse(edit connection: listener.Connection, address: Str, list: WordList) {
-  // A connection acts only as the client that it was given, and is sent only that client's
-  // messages.
-  claim before obey(client: who) { Room.connect returned who }
-  claim before Outboxes.collect(client: who) { Room.connect returned who }
-
   visit = Visit { client: shared_state.change(Shared, (room, tx) => room.connect(edit tx)) }
   var allowance = rate_limit.Bucket.full(pace, Clock.monotonic())
   while deliver(edit connection, visit.client) {
