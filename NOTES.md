@@ -1,6 +1,13 @@
 # Notes
 
+## Open question
+- Should a seated player be able to `go` to the table that they're already at? The ticket says that
+  this "just shows it again", and also that `No: leave your seat first.` comes before other refusals.
+  For now it's shown again, since they aren't leaving.
+
 ## Rules that must always hold
+Those about a game hold at each table.
+
 1. An owl reads just the letters in front of it, from the far end toward its beak, and never past a
    gap, another owl or the edge.
 2. An owl scores only the longest listed word that ends at its beak.
@@ -16,6 +23,9 @@
     tile or payment.
 12. No number of connections or joins from one address keeps a player at another from getting their
     seat back.
+13. Without a seat's key, nothing typed at one table changes the seats, game or clock of another.
+14. Nobody is sent the announcements of a table that they aren't at.
+15. A table never closes while somebody is at it or a game is on there.
 
 ## Other rules
 - There's no bag of tiles. A player may place any letter, or an owl, on any empty square.
@@ -38,7 +48,8 @@
 - Play goes in the order in which players joined. Any seated player can start the game, and it
   starts by itself when the eighth sits down. Nobody can join a game that's on.
 - When a game ends, all its seats are freed. Its board can be looked at until the next one starts.
-- A name is 1 to 16 letters. Case doesn't matter in names, commands or the word list.
+- A player's or a table's name is 1 to 16 letters. A player's need only be free at that table. Case
+  doesn't matter in names, commands or the word list.
 - An entry in the word list with anything but the letters A to Z is skipped, and the log says how
   many were. Every other entry counts, even a single letter. A list with no usable word is refused.
 - An owl can be turned to any of the three other directions in one move.
@@ -49,6 +60,17 @@
 - Before a game, `quit` or a lost connection frees the seat. During one, the seat is kept and its
   clock runs. `rejoin`, with the key that `join` sent, takes it back and ends its old connection.
   A key is no use once its player is out or its game has ended.
+- `rejoin` works from any table, but not for a connection that has a seat at one. If the seat is at
+  another table, it first shows what `go` would.
+- Nobody else is told when somebody comes to a table or goes. News from before a `go` still arrives,
+  ahead of its answer.
+- A badly formed `open` or `go` gets advice. After that, the first refusal that applies is given:
+  you have a seat, the table is missing or already open, or there's no room for another.
+- A table other than `main` closes as soon as nobody is at it and no game is on, and nothing of it is
+  kept. A game whose players have all dropped stays open, with its clock running, until it ends.
+- There may be 100 tables besides `main`, and 40 of those from one address. A table counts against
+  the address that opened it until it closes, and the one that you'd be leaving still counts.
+- A game mustn't get noticeably slower because others are on.
 - A refused command gets a line that begins with "No:". A wrong key, or a line of over 256 bytes,
   ends the connection.
 - The server takes 1,000 connections. After a burst of 200 lines, each is slowed to 20 a second. One
@@ -61,5 +83,5 @@
 - A game doesn't wait for its watchers. Programs that move as fast as they may on a large grid can
   leave a watcher on a slow link so far behind that it's dropped.
 - An address may ask for a seat, by `join` or `rejoin`, 100 times in a burst and then 10 times a
-  second, however many connections it uses. The rest wait, so a flood can delay a rejoin from the
-  flooder's own address.
+  second, however many connections and tables it uses. The rest wait, so a flood can delay a rejoin
+  from the flooder's own address.
