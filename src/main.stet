@@ -6,8 +6,9 @@ import shared_state
 import tasks
 import server/config
 import server/listener
+import ./club { Shared }
 import ./grid { Side }
-import ./room { Shared }
+import ./room
 import ./seat_key
 import ./talk
 import ./words { WordList }
@@ -36,13 +37,19 @@ fn load_words(file: cli.File) -> WordList {
   list
 }
 
-// A change that panics is dropped, so the deadline is still there to try again a second later.
+// A change that panics is dropped, so the deadline is still there to try again a second later. Each
+// table gets a change of its own, so that a panic at one doesn't stop the others' clocks.
 fn keep_time() {
   while tasks.sleep(1s) is :woke {
-    tasks.isolated(() => {
-      shared_state.change(Shared, (room, tx) => room.enforce_deadline(edit tx, Clock.monotonic()))
-    }) catch why {
-      Log.line("the turn clock failed: {why}")
+    for name in shared_state.read(Shared, club => club.names()) {
+      tasks.isolated(() => {
+        shared_state.change(
+          Shared,
+          (club, tx) => club.enforce_deadline(edit tx, name, Clock.monotonic()),
+        )
+      }) catch why {
+        Log.line("the turn clock failed: {why}")
+      }
     }
   }
 }
@@ -50,7 +57,7 @@ fn keep_time() {
 fn main() {
   options = cli.read<Options>("owls")
   list = load_words(options.words)
-  with Shared = room.new(options.size, options.turn_time) {
+  with Shared = club.new(options.size, options.turn_time) {
     has_listened = listener.serve(
       options.listen.host,
       options.listen.port,

@@ -827,13 +827,13 @@ FaultyClock is Clock {
   }
 }
 
-test "after a panic, the turn clock tries again" with Shared = room.new(3, 10s) {
-  shared_state.change(Shared, (state, tx) => {
-    for name in ["ann", "bob"] {
-      client = state.connect(edit tx)
-      state.join(edit tx, client, name)
-      if name == "bob" { state.start(edit tx, client) }
-    }
+test "after a panic, the turn clock tries again" with Shared = club.new(3, 10s) {
+  bob = shared_state.change(Shared, (state, tx) => {
+    state.join(edit tx, state.connect(edit tx), "ann")
+    client = state.connect(edit tx)
+    state.join(edit tx, client, "bob")
+    state.start(edit tx, client)
+    client
   })
 
   sim.allow_panics(6)  // one for each second of the fault
@@ -841,9 +841,9 @@ test "after a panic, the turn clock tries again" with Shared = room.new(3, 10s) 
   tasks.cancel_when(
     () => {
       _ = tasks.sleep(14s)
-      expect shared_state.read(Shared, state => state.latest_game().turn) == 0
+      expect shared_state.read(Shared, state => state.room_of(bob).latest_game().turn) == 0
       _ = tasks.sleep(3s)
-      expect shared_state.read(Shared, state => state.latest_game().turn) == 1
+      expect shared_state.read(Shared, state => state.room_of(bob).latest_game().turn) == 1
     },
     () => with Clock = FaultyClock { from: start + 9s, until: start + 15s } { keep_time() },
   )

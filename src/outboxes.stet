@@ -92,9 +92,9 @@ pub fn Outboxes.tell(edit self, edit tx: Tx, client: Client, take text: Text) {
   @post(edit tx, client, Frozen.of(text))
 }
 
-pub fn Outboxes.tell_everyone(edit self, edit tx: Tx, take text: Text) {
+pub fn Outboxes.tell_all(edit self, edit tx: Tx, clients: Set<Client>, take text: Text) {
   message = Frozen.of(text)
-  for client in @boxes.keys() { @post(edit tx, client, message) }
+  for client in clients { @post(edit tx, client, message) }
 }
 
 // Sends this, and then ends the connection.

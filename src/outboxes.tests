@@ -4,7 +4,7 @@ test "a client that falls far behind is cut off, and the others miss nothing" {
   quick = outboxes.open()
   page = "x".repeat(40_000)
   for _ in 0..5 {
-    outboxes.tell_everyone(edit tx, page)
+    outboxes.tell_all(edit tx, Set.of([slow, quick]), page)
     expect outboxes.collect(quick) == Delivery { text: page }
   }
 

@@ -1,6 +1,5 @@
-// The state that all connections share: who is here, who has a seat, and the game. A change runs on
-// a draft, so one that's refused or panics leaves no trace.
-import shared_state { SharedState, Tx, Visitor }
+// What players call a table: who is at it, who has a seat, the game and its clock.
+import shared_state { Tx }
 import ./command { Name }
 import ./game { Game, Move, is_retired, is_skipped, max_players, min_players }
 import ./grid { Side }
@@ -8,8 +7,6 @@ import ./outboxes { Client, Outboxes }
 import ./seat_key { Guess, SeatKey }
 import ./view
 import ./words { WordList }
-
-pub shared port Shared = SharedState<Room>
 
 data Seat {
   name: Name,
@@ -30,7 +27,8 @@ spec fn Seat.chances(self) -> Int {
 pub type Room {
   side: Side,
   turn_time: Duration,
-  pub outboxes: Outboxes = Outboxes.new(),
+  // The connections that are at this table, with a seat or without.
+  pub readonly present: Set<Client> = Set(),
   seats: List<Seat> = [],
   // A game stays here after it ends, for people to look at. It's frozen because every change to
   // the room would copy it otherwise.
@@ -166,13 +164,11 @@ pub table Refusal | advice: Str {
   no_game         | "no game is being played."
 }
 
-fn Room.visit_tables(edit self, edit visitor: Visitor) { @outboxes.visit(edit visitor) }
+pub fn Room.new(side: Side, turn_time: Duration) -> Room { Room { side, turn_time } }
 
-pub fn new(side: Side, turn_time: Duration) -> SharedState<Room> {
-  shared_state.new(Room { side, turn_time }, Room.visit_tables)
+pub fn Room.seat_of(self, client: Client) -> Size? {
+  @seats.find_where(seat => seat.client == client)
 }
-
-fn Room.seat_of(self, client: Client) -> Size? { @seats.find_where(seat => seat.client == client) }
 
 pub fn Room.latest_game(self) -> read Game {
   claim if @game is some(game) { succeeds and identical(result, game) } else { fails }
@@ -201,29 +197,33 @@ fn Room.seating(self) -> Text {
   }
 }
 
-pub fn Room.connect(edit self, edit tx: Tx) -> Client {
-  client = @outboxes.open()
-  scene = if @game_in_play() is some(game) { view.position(game) } else { @seating() }
-  @outboxes.tell(edit tx, client, "Which Way the Owl Faces. Type help for the rules.\n{scene}")
-  client
+// Returns what a newcomer sees.
+pub fn Room.scene(self) -> Text {
+  if @game_in_play() is some(game) { view.position(game) } else { @seating() }
 }
 
+fn Room.announce(self, edit outboxes: Outboxes, edit tx: Tx, take text: Text) {
+  outboxes.tell_all(edit tx, @present, text)
+}
+
+pub fn Room.admit(edit self, client: Client) { @present.add(client) }
+
 // During a game, the seat is kept for its player, whose clock goes on running.
-pub fn Room.disconnect(edit self, edit tx: Tx, client: Client) {
+pub fn Room.disconnect(edit self, edit outboxes: Outboxes, edit tx: Tx, client: Client) {
   claim @spares_others(old self, client)
   claim every seat in @seats { seat.client != client }
   claim if (old self).is_playing() {
     every at, was in old @seats { @seats[at].key == was.key }
   }
 
-  @outboxes.close(client)
+  @present.swap_remove(client)
   at = @seat_of(client) else return
-  if not @is_playing() { return @vacate(edit tx, at) }
+  if not @is_playing() { return @vacate(edit outboxes, edit tx, at) }
   @seats[at].client = none
-  @outboxes.tell_everyone(edit tx, "{@seats[at].name} has lost the connection.\n")
+  @announce(edit outboxes, edit tx, "{@seats[at].name} has lost the connection.\n")
 }
 
-pub fn Room.join(edit self, edit tx: Tx, client: Client, name: Name) {
+pub fn Room.join(edit self, edit outboxes: Outboxes, edit tx: Tx, client: Client, name: Name) {
   claim succeeds
     == (not (old self).is_playing()
       and every seat in old @seats { seat.client != client and seat.name != name })
@@ -245,20 +245,20 @@ pub fn Room.join(edit self, edit tx: Tx, client: Client, name: Name) {
   if @seat_of(client) is not none { fail Refusal.already_seated }
   if @is_playing() { fail Refusal.game_is_on }
   if @seats.any(seat => seat.name == name) { fail Refusal.name_taken }
-  key = seat_key.issue(edit @outboxes, edit tx, client)
+  key = seat_key.issue(edit outboxes, edit tx, client)
   seats = @seats + [Seat { name, client, key }]
   if seats.size < max_players {
     @seats = seats
-    @outboxes.tell_everyone(edit tx, "{name} sits down. {@seating()}")
+    @announce(edit outboxes, edit tx, "{name} sits down. {@seating()}")
   } else {
     // Otherwise eight idle clients could keep everyone else from ever playing.
-    @begin(edit tx, seats, "{name} takes the last seat, and the game starts.")
+    @begin(edit outboxes, edit tx, seats, "{name} takes the last seat, and the game starts.")
   }
 }
 
 // The seat's old connection may still seem to be open, so this takes over from it. A wrong key ends
 // the connection.
-pub fn Room.rejoin(edit self, edit tx: Tx, client: Client, guess: Guess) {
+pub fn Room.rejoin(edit self, edit outboxes: Outboxes, edit tx: Tx, client: Client, guess: Guess) {
   claim fails == any seat in old @seats { seat.client == client }
 
   // A seat changes hands only for its own key, and then only its connection changes.
@@ -271,27 +271,27 @@ pub fn Room.rejoin(edit self, edit tx: Tx, client: Client, guess: Guess) {
     if any seat in old @seats { seat.opens_to(guess) } {
       any seat in @seats { seat.client == client }
     } else {
-      @outboxes.is_dismissed(client)
+      outboxes.is_dismissed(client)
     }
   }
 
   // So does losing the seat.
   claim every at, was in old @seats {
-    if was.client is some(previous) and @seats[at] != was { @outboxes.is_dismissed(previous) }
+    if was.client is some(previous) and @seats[at] != was { outboxes.is_dismissed(previous) }
   }
 
   if @seat_of(client) is not none { fail Refusal.already_seated }
   at = @seats.find_where(seat => seat.key is some(key) and key.fits(guess))
-    else return @outboxes.dismiss(edit tx, client, "That key doesn't fit any seat. Goodbye.\n")
+    else return outboxes.dismiss(edit tx, client, "That key doesn't fit any seat. Goodbye.\n")
 
   if replace(edit @seats[at].client, client) is some(previous) {
-    @outboxes.dismiss(edit tx, previous, "You've rejoined from somewhere else. Goodbye.\n")
+    outboxes.dismiss(edit tx, previous, "You've rejoined from somewhere else. Goodbye.\n")
   }
 
-  @outboxes.tell_everyone(edit tx, "{@seats[at].name} is back.\n")
+  @announce(edit outboxes, edit tx, "{@seats[at].name} is back.\n")
 }
 
-pub fn Room.start(edit self, edit tx: Tx, client: Client) {
+pub fn Room.start(edit self, edit outboxes: Outboxes, edit tx: Tx, client: Client) {
   claim succeeds
     == (not (old self).is_playing()
       and (old @seats).size >= min_players
@@ -301,10 +301,10 @@ pub fn Room.start(edit self, edit tx: Tx, client: Client) {
   if @is_playing() { fail Refusal.game_is_on }
   at = @seat_of(client) else fail Refusal.not_seated
   if @seats.size < min_players { fail Refusal.too_few_players }
-  @begin(edit tx, @seats, "{@seats[at].name} starts the game.")
+  @begin(edit outboxes, edit tx, @seats, "{@seats[at].name} starts the game.")
 }
 
-fn Room.begin(edit self, edit tx: Tx, take seats: List<Seat>, news: Str) {
+fn Room.begin(edit self, edit outboxes: Outboxes, edit tx: Tx, take seats: List<Seat>, news: Str) {
   proved require not @is_playing()
   proved require min_players <= seats.size <= max_players
     and are_separate(seats)
@@ -312,10 +312,17 @@ fn Room.begin(edit self, edit tx: Tx, take seats: List<Seat>, news: Str) {
   claim @is_playing() and @seats == seats
 
   game = Game.new(@side, seats.map(seat => Text(seat.name)))
-  @publish(edit tx, game, seats, "{news} Each turn may take {@turn_time}.\n")
+  @publish(edit outboxes, edit tx, game, seats, "{news} Each turn may take {@turn_time}.\n")
 }
 
-pub fn Room.play(edit self, edit tx: Tx, list: WordList, client: Client, move: Move) {
+pub fn Room.play(
+  edit self,
+  edit outboxes: Outboxes,
+  edit tx: Tx,
+  list: WordList,
+  client: Client,
+  move: Move,
+) {
   // Only the connection that holds the seat whose turn it is can move.
   claim if succeeds {
     (old self).game_in_play() is some(before) and (old @seats)[before.turn].client == client
@@ -336,7 +343,10 @@ pub fn Room.play(edit self, edit tx: Tx, list: WordList, client: Client, move: M
     every seat in @seats { seat.client != client or not seat.missed_last_turn }
   }
 
-  claim if fails { identical(self, old self) }
+  claim if fails {
+    identical(self, old self) and identical(outboxes, old outboxes)
+  }
+
   claim @spares_others(old self, client)
 
   var game = copy (@game_in_play() else fail Refusal.no_game)
@@ -345,7 +355,7 @@ pub fn Room.play(edit self, edit tx: Tx, list: WordList, client: Client, move: M
   game.play(list, at, move)
   @seats[at].missed_last_turn = false
   payments = view.payments(game, game.ledger.paid[paid_before..])
-  @publish(edit tx, game, @seats, view.move(@seats[at].name, move) + payments)
+  @publish(edit outboxes, edit tx, game, @seats, view.move(@seats[at].name, move) + payments)
 }
 
 // Only the claim on Room.play calls this. Keep it apart from the code that it checks.
@@ -356,12 +366,12 @@ fn after_move(game: Game, list: WordList, move: Move) -> Game {
 }
 
 // A turn that has run out counts as a pass. A player who misses two in a row is out.
-pub fn Room.enforce_deadline(edit self, edit tx: Tx, now: MonotonicTime) {
+pub fn Room.enforce_deadline(edit self, edit outboxes: Outboxes, edit tx: Tx, now: MonotonicTime) {
   // A panic here would come back every second, and the game would stand still.
   claim never panics except [Outboxes.post, shared_state.Table.at, shared_state.Table.put]
 
   spec is_late = old @deadline is some(deadline) and now >= deadline
-  claim is_late or identical(self, old self)
+  claim is_late or (identical(self, old self) and identical(outboxes, old outboxes))
   claim if is_late {
     old @game is some(before)
       and @game is some(game)
@@ -385,15 +395,26 @@ pub fn Room.enforce_deadline(edit self, edit tx: Tx, now: MonotonicTime) {
   var game = copy (@game_in_play() else panic("only a game in play has a deadline"))
   at = game.turn
   if @seats[at].missed_last_turn {
-    return @retire(edit tx, at, "{@seats[at].name} runs out of time again, and is out.\n")
+    return @retire(
+      edit outboxes,
+      edit tx,
+      at,
+      "{@seats[at].name} runs out of time again, and is out.\n",
+    )
   }
 
   game.skip_turn()
   @seats[at].missed_last_turn = true
-  @publish(edit tx, game, @seats, "{@seats[at].name} runs out of time, and passes.\n")
+  @publish(
+    edit outboxes,
+    edit tx,
+    game,
+    @seats,
+    "{@seats[at].name} runs out of time, and passes.\n",
+  )
 }
 
-pub fn Room.leave(edit self, edit tx: Tx, client: Client) {
+pub fn Room.leave(edit self, edit outboxes: Outboxes, edit tx: Tx, client: Client) {
   claim succeeds == any seat in old @seats { seat.client == client }
   claim @spares_others(old self, client)
   claim every seat in @seats { seat.client != client }
@@ -403,10 +424,10 @@ pub fn Room.leave(edit self, edit tx: Tx, client: Client) {
     }
   }
 
-  @vacate(edit tx, @seat_of(client) else fail Refusal.not_seated)
+  @vacate(edit outboxes, edit tx, @seat_of(client) else fail Refusal.not_seated)
 }
 
-fn Room.vacate(edit self, edit tx: Tx, at: Size) {
+fn Room.vacate(edit self, edit outboxes: Outboxes, edit tx: Tx, at: Size) {
   proved require at < @seats.size
   claim if not (old self).is_playing() { @seats == (old @seats).without(at) }
   claim if @is_playing() {
@@ -415,42 +436,49 @@ fn Room.vacate(edit self, edit tx: Tx, at: Size) {
   }
 
   if @is_playing() {
-    @retire(edit tx, at, "{@seats[at].name} leaves the game.\n")
+    @retire(edit outboxes, edit tx, at, "{@seats[at].name} leaves the game.\n")
   } else {
     seat = @seats.remove(at)
-    @outboxes.tell_everyone(edit tx, "{seat.name} leaves. {@seating()}")
+    @announce(edit outboxes, edit tx, "{seat.name} leaves. {@seating()}")
   }
 }
 
-fn Room.retire(edit self, edit tx: Tx, at: Size, news: Str) {
+fn Room.retire(edit self, edit outboxes: Outboxes, edit tx: Tx, at: Size, news: Str) {
   proved require @is_playing() and at < @seats.size
 
   var game = copy (@game_in_play() else panic("a game is on")), seats = copy @seats
   game.retire(at)
   seats[at].client = none
   seats[at].key = none
-  @publish(edit tx, game, seats, news)
+  @publish(edit outboxes, edit tx, game, seats, news)
 }
 
-// Says that a message to everyone ended with this game's board, scores and status.
+// Says that a message to everyone at the table ended with this game's board, scores and status.
 spec fn is_shown(game: Game) -> Bool {
-  any Outboxes.tell_everyone(_, _, text) returned _ { text.ends_with(view.position(game)) }
+  any Room.announce(_, _, _, text) returned _ { text.ends_with(view.position(game)) }
 }
 
-// Makes this the room's game, and shows it to everyone. The seats change along with it, so that the
-// two always match. When a game ends, its seats are freed.
-fn Room.publish(edit self, edit tx: Tx, take game: Game, take seats: List<Seat>, news: Str) {
+// Makes this the room's game, and shows it to everyone here. The seats change along with it, so
+// that the two always match. When a game ends, its seats are freed.
+fn Room.publish(
+  edit self,
+  edit outboxes: Outboxes,
+  edit tx: Tx,
+  take game: Game,
+  take seats: List<Seat>,
+  news: Str,
+) {
   proved require are_separate(seats) and seats_match(seats, game)
   claim @game is some(kept) and identical(kept, game)
   claim if game.ending() is none { @seats == seats } else { @seats.is_empty() }
   claim is_shown(game)
 
   is_new_turn = @game_in_play()?.turn != game.turn
-  @outboxes.tell_everyone(edit tx, "{news}{view.position(game)}")
+  @announce(edit outboxes, edit tx, "{news}{view.position(game)}")
   if game.ending() is not none {
     @seats.clear()
     @deadline = none
-    @outboxes.tell_everyone(edit tx, "Type join and a name to play again.\n")
+    @announce(edit outboxes, edit tx, "Type join and a name to play again.\n")
   } else {
     @seats = seats
     if is_new_turn { @deadline = Clock.monotonic() + @turn_time }

@@ -6,11 +6,12 @@ import tasks
 import server/listener
 import server/rate
 import server/slots
+import ./club { Club, Shared }
 import ./command { Command }
 import ./game
 import ./grid
 import ./outboxes { Client, Outboxes }
-import ./room { Room, Shared }
+import ./room { Room }
 import ./view
 import ./words { WordList }
 
@@ -43,14 +44,14 @@ pub const options: listener.Options = listener.Options {
 unique type Visit { client: Client } cleanup disconnect(client)
 
 fn disconnect(client: Client) {
-  shared_state.change(Shared, (room, tx) => room.disconnect(edit tx, client))
+  shared_state.change(Shared, (club, tx) => club.disconnect(edit tx, client))
 }
 
 pub fn handle_connection(edit connection: listener.Connection, list: WordList) {
   // A connection acts only as the client that it was given, and is sent only that client's
   // messages.
-  claim before obey(client: who) { Room.connect returned who }
-  claim before Outboxes.collect(client: who) { Room.connect returned who }
+  claim before obey(client: who) { Club.connect returned who }
+  claim before Outboxes.collect(client: who) { Club.connect returned who }
 
   address = "{connection.source()}"
   slots.try_run(share, address, () => converse(edit connection, address, list))
@@ -67,7 +68,7 @@ fn turn_away(socket: net.ConnId) {
 }
 
 fn converse(edit connection: listener.Connection, address: Str, list: WordList) {
-  visit = Visit { client: shared_state.change(Shared, (room, tx) => room.connect(edit tx)) }
+  visit = Visit { client: shared_state.change(Shared, (club, tx) => club.connect(edit tx)) }
   var allowance = rate_limit.Bucket.full(pace, Clock.monotonic())
   while deliver(edit connection, visit.client) {
     line = next_line(edit connection, visit.client) else continue
@@ -93,7 +94,7 @@ fn next_line(edit connection: listener.Connection, client: Client) -> List<u8>? 
   line = connection.read_line_or(
     max_line_size,
     outboxes.wake_key(client),
-    () => shared_state.read(Shared, room => room.outboxes.has_output(client)),
+    () => shared_state.read(Shared, club => club.outboxes.has_output(client)),
   ) catch :idle {
     if has_typed { fail listener.EndReason.idle }
     none
@@ -105,7 +106,7 @@ fn next_line(edit connection: listener.Connection, client: Client) -> List<u8>? 
 
 // Sends what's in the client's outbox. Returns false if the connection has to end.
 fn deliver(edit connection: listener.Connection, client: Client) -> Bool {
-  delivery = shared_state.change(Shared, (room, _) => room.outboxes.collect(client))
+  delivery = shared_state.change(Shared, (club, _) => club.outboxes.collect(client))
   connection.send(delivery.text)
   connection.mark_idle()
   not delivery.is_last
@@ -127,8 +128,8 @@ fn asks_for_seat(line: [u8]) -> Bool {
 // People make typing mistakes, so a bad line gets advice and the connection stays open. The
 // listener itself turns away a browser's request.
 fn answer(client: Client, line: [u8], list: WordList) {
-  shared_state.change(Shared, (room, tx) => {
-    obey(edit room, edit tx, client, command.parse(line), list)
+  shared_state.change(Shared, (club, tx) => {
+    obey(edit club, edit tx, client, command.parse(line), list)
   }) catch e {
     advice: Text = match e {
       command.Mistake(mistake) => mistake.advice
@@ -137,41 +138,46 @@ fn answer(client: Client, line: [u8], list: WordList) {
       grid.Refusal(refusal) => refusal.advice
     }
 
-    shared_state.change(Shared, (room, tx) => room.outboxes.tell(edit tx, client, "No: {advice}\n"))
+    shared_state.change(Shared, (club, tx) => club.outboxes.tell(edit tx, client, "No: {advice}\n"))
   }
 }
 
-fn obey(edit room: Room, edit tx: Tx, client: Client, request: Command, list: WordList) {
+fn obey(edit club: Club, edit tx: Tx, client: Client, request: Command, list: WordList) {
   claim never panics except [Outboxes.post, shared_state.Table.at, shared_state.Table.put]
 
   // Once a connection has been told goodbye, nothing that it has sent changes anything.
-  claim if (old room).outboxes.is_dismissed(client) { identical(room, old room) }
+  claim if (old club).outboxes.is_dismissed(client) { identical(club, old club) }
 
   // Without a key, nothing that a client types can take a seat from somebody else.
-  claim request is :rejoin(_) or room.spares_others(old room, client)
+  claim request is :rejoin(_)
+    or club.room_of(client).spares_others((old club).room_of(client), client)
 
   // The game is only ever changed in this client's name, and as it asked.
-  claim before Room.play(_, _, _, player, move) { player == client and request == :move(move) }
-  claim before Room.leave(_, _, player) { player == client and request is :leave }
-  claim before Room.rejoin(_, _, player, guess) { player == client and request == :rejoin(guess) }
-  claim before Room.join(_, _, player, name) { player == client and request == :join(name) }
+  claim before Room.play(_, _, _, _, player, move) { player == client and request == :move(move) }
+  claim before Room.leave(_, _, _, player) { player == client and request is :leave }
+  claim before Room.rejoin(_, _, _, player, guess) {
+    player == client and request == :rejoin(guess)
+  }
 
-  if room.outboxes.is_dismissed(client) { return }
+  claim before Room.join(_, _, _, player, name) { player == client and request == :join(name) }
+
+  if club.outboxes.is_dismissed(client) { return }
   match request {
-    :join(name) => room.join(edit tx, client, name)
-    :rejoin(guess) => room.rejoin(edit tx, client, guess)
-    :leave => room.leave(edit tx, client)
-    :start => room.start(edit tx, client)
-    :move(move) => room.play(edit tx, list, client, move)
-    :board => room.outboxes.tell(edit tx, client, view.position(room.latest_game()))
-    :owls => room.outboxes.tell(edit tx, client, view.readings(room.latest_game()))
-    :paid => room.outboxes.tell(edit tx, client, view.all_payments(room.latest_game()))
+    :join(name) => club.join(edit tx, client, name)
+    :rejoin(guess) => club.rejoin(edit tx, client, guess)
+    :leave => club.leave(edit tx, client)
+    :start => club.start(edit tx, client)
+    :move(move) => club.play(edit tx, list, client, move)
+    :board => club.outboxes.tell(edit tx, client, view.position(club.room_of(client).latest_game()))
+    :owls => club.outboxes.tell(edit tx, client, view.readings(club.room_of(client).latest_game()))
+    :paid =>
+      club.outboxes.tell(edit tx, client, view.all_payments(club.room_of(client).latest_game()))
     :check(word) => {
       verdict = if list.has(word) { "is" } else { "isn't" }
-      room.outboxes.tell(edit tx, client, "{word.upper_ascii()} {verdict} in the word list.\n")
+      club.outboxes.tell(edit tx, client, "{word.upper_ascii()} {verdict} in the word list.\n")
     }
-    :help => room.outboxes.tell(edit tx, client, command.help)
-    :quit => room.outboxes.dismiss(edit tx, client, "Goodbye.\n")
+    :help => club.outboxes.tell(edit tx, client, command.help)
+    :quit => club.outboxes.dismiss(edit tx, client, "Goodbye.\n")
   }
 }
 

@@ -16,7 +16,7 @@ const lines: List<Text> = [
 data Person { client: Client, key: Text = "" }
 
 fn connect() -> Client {
-  shared_state.change(Shared, (room, tx) => room.connect(edit tx))
+  shared_state.change(Shared, (club, tx) => club.connect(edit tx))
 }
 
 // Has people act at random, and returns all that's sent to them, except each one's own key.
@@ -37,14 +37,17 @@ fn transcript(seed: Int) -> List<Text> {
       }
       5 => {
         _ = tasks.sleep(3m)
-        shared_state.change(Shared, (room, tx) => room.enforce_deadline(edit tx, Clock.monotonic()))
+        shared_state.change(
+          Shared,
+          (club, tx) => club.enforce_deadline(edit tx, "main", Clock.monotonic()),
+        )
       }
       else => answer(person.client, lines[rng.below(lines.size)], list)
     }
 
     for reader in 0..people.size {
       edit other = people[reader]
-      delivery = shared_state.change(Shared, (room, _) => room.outboxes.collect(other.client))
+      delivery = shared_state.change(Shared, (club, _) => club.outboxes.collect(other.client))
       if reader == at and delivery.text.cut_text("type: rejoin ") is (before, some(rest)) {
         other.key = rest[..key_size]
         sent.push(before + rest[key_size..])
@@ -63,7 +66,7 @@ fn transcript(seed: Int) -> List<Text> {
 }
 
 fn transcript_with_keys(seed: Int, key_seed: u64) -> List<Text> {
-  with Random = FakeRandom { seed: key_seed }, Shared = room.new(3, 3m) { transcript(seed) }
+  with Random = FakeRandom { seed: key_seed }, Shared = club.new(3, 3m) { transcript(seed) }
 }
 
 // A leak of any part of a key, in any form, would make the two runs differ.

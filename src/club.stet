@@ -1,0 +1,85 @@
+// The state that all connections share: the tables, who is at which, and the outboxes. A change
+// runs on a draft, so one that's refused or panics leaves no trace.
+import shared_state { SharedState, Table, Tx, Visitor }
+import ./command { Name }
+import ./game { Move }
+import ./grid { Side }
+import ./outboxes { Client, Outboxes }
+import ./room { Room }
+import ./seat_key { Guess }
+import ./words { WordList }
+
+const main_name: Name = "main"
+
+pub shared port Shared = SharedState<Club>
+
+pub type Club {
+  pub outboxes: Outboxes = Outboxes.new(),
+  // A change copies only the rooms that it edits, so one game doesn't pay for the others.
+  rooms: Table<Name, Room>,
+  // The table that each connection is at.
+  places: Table<Client, Name> = Table(),
+}
+
+fn Club.visit_tables(edit self, edit visitor: Visitor) {
+  @outboxes.visit(edit visitor)
+  @rooms.visit(edit visitor)
+  @places.visit(edit visitor)
+}
+
+pub fn new(side: Side, turn_time: Duration) -> SharedState<Club> {
+  var rooms = Table<Name, Room>()
+  rooms.put(main_name, Room.new(side, turn_time))
+  shared_state.new(Club { rooms }, Club.visit_tables)
+}
+
+pub fn Club.names(self) -> List<Name> { @rooms.keys() }
+
+fn Club.room_named(self, name: Name) -> read Room {
+  @rooms.get(name) else panic("the table is open")
+}
+
+pub fn Club.room_of(self, client: Client) -> read Room { @room_named(@places.at(client)) }
+
+pub fn Club.connect(edit self, edit tx: Tx) -> Client {
+  client = @outboxes.open()
+  @places.put(client, main_name)
+  @rooms.at_to_edit(main_name).admit(client)
+  scene = @room_of(client).scene()
+  @outboxes.tell(edit tx, client, "Which Way the Owl Faces. Type help for the rules.\n{scene}")
+  client
+}
+
+pub fn Club.disconnect(edit self, edit tx: Tx, client: Client) {
+  name = copy @places.at(client)
+  @places.remove(client)
+  @outboxes.close(client)
+  @rooms.at_to_edit(name).disconnect(edit @outboxes, edit tx, client)
+}
+
+pub fn Club.join(edit self, edit tx: Tx, client: Client, name: Name) {
+  @rooms.at_to_edit(@places.at(client)).join(edit @outboxes, edit tx, client, name)
+}
+
+pub fn Club.rejoin(edit self, edit tx: Tx, client: Client, guess: Guess) {
+  @rooms.at_to_edit(@places.at(client)).rejoin(edit @outboxes, edit tx, client, guess)
+}
+
+pub fn Club.start(edit self, edit tx: Tx, client: Client) {
+  @rooms.at_to_edit(@places.at(client)).start(edit @outboxes, edit tx, client)
+}
+
+pub fn Club.play(edit self, edit tx: Tx, list: WordList, client: Client, move: Move) {
+  @rooms.at_to_edit(@places.at(client)).play(edit @outboxes, edit tx, list, client, move)
+}
+
+pub fn Club.leave(edit self, edit tx: Tx, client: Client) {
+  @rooms.at_to_edit(@places.at(client)).leave(edit @outboxes, edit tx, client)
+}
+
+pub fn Club.enforce_deadline(edit self, edit tx: Tx, name: Name, now: MonotonicTime) {
+  claim never panics except [Outboxes.post, shared_state.Table.at, shared_state.Table.put]
+
+  edit room = @rooms.get_to_edit(name) else return
+  room.enforce_deadline(edit @outboxes, edit tx, now)
+}
