@@ -21,6 +21,12 @@ pub type Club {
   places: Table<Client, Name> = Table(),
 }
 
+pub table Refusal | advice: Str {
+  seated          | "leave your seat first."
+  no_such_table   | "there's no such table."
+  already_open    | "that table is already open."
+}
+
 fn Club.visit_tables(edit self, edit visitor: Visitor) {
   @outboxes.visit(edit visitor)
   @rooms.visit(edit visitor)
@@ -41,6 +47,8 @@ fn Club.room_named(self, name: Name) -> read Room {
 
 pub fn Club.room_of(self, client: Client) -> read Room { @room_named(@places.at(client)) }
 
+fn Club.is_seated(self, client: Client) -> Bool { @room_of(client).seat_of(client) is not none }
+
 pub fn Club.connect(edit self, edit tx: Tx) -> Client {
   client = @outboxes.open()
   @places.put(client, main_name)
@@ -55,6 +63,29 @@ pub fn Club.disconnect(edit self, edit tx: Tx, client: Client) {
   @places.remove(client)
   @outboxes.close(client)
   @rooms.at_to_edit(name).disconnect(edit @outboxes, edit tx, client)
+}
+
+// Opens a table and takes the client there. With no `side`, it has the host's, as main does.
+pub fn Club.open(edit self, edit tx: Tx, client: Client, name: Name, side: Side?) {
+  if @is_seated(client) { fail Refusal.seated }
+  if @rooms.has(name) { fail Refusal.already_open }
+  main = @room_named(main_name)
+  @rooms.put(name, Room.new(side else main.side, main.turn_time))
+  @go(edit tx, client, name)
+}
+
+// Going to the table that the client is at just shows it again, so that's allowed from a seat.
+pub fn Club.go(edit self, edit tx: Tx, client: Client, name: Name) {
+  from = copy @places.at(client)
+  if name != from {
+    if @is_seated(client) { fail Refusal.seated }
+    if not @rooms.has(name) { fail Refusal.no_such_table }
+    @rooms.at_to_edit(from).see_off(client)
+    @rooms.at_to_edit(name).admit(client)
+    @places.put(client, name)
+  }
+
+  @outboxes.tell(edit tx, client, "You're at {name}.\n{@room_named(name).scene()}")
 }
 
 pub fn Club.join(edit self, edit tx: Tx, client: Client, name: Name) {

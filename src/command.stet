@@ -1,6 +1,6 @@
 // The commands that a client can type.
 import ./game { Move }
-import ./grid { Coordinate, Facing, Square }
+import ./grid { Coordinate, Facing, Side, Square, max_side }
 import ./seat_key { Guess }
 import ./words { Letter }
 
@@ -18,6 +18,8 @@ pub type Command =
   | board
   | owls
   | paid
+  | open(Name, Side?)
+  | go(Name)
   | check(Text)
   | help
   | quit
@@ -70,6 +72,9 @@ pub fn parse(line: [u8]) -> Command fails Mistake {
     ["board"] => :board
     ["owls"] => :owls
     ["paid"] => :paid
+    ["open", name] => :open(parse_name(name), none)
+    ["open", name, size] => :open(parse_name(name), parse_side(size))
+    ["go", name] => :go(parse_name(name))
     ["check", word] if words.is_spellable(word) => :check(word)
     ["help"] => :help
     ["quit"] => :quit
@@ -84,6 +89,8 @@ table usage(verb: Str) -> Str {
   "turn"   => "give a square and a direction, as in: turn d4 up"
   "join"   => "give one name, as in: join ann"
   "rejoin" => "give the key that you were sent when you joined."
+  "open"   => "give a name, and a size if you like, as in: open den 5"
+  "go"     => "give one table's name, as in: go main"
   "check"  => "give one word, in the letters A to Z."
   else     => "that isn't a command. Type help to see them."
 }
@@ -110,4 +117,9 @@ fn parse_facing(text: Str) -> Facing {
 
 fn parse_name(text: Str) -> Name {
   Name.of(text) else fail Mistake { advice: "a name is 1 to {max_name_size} letters, from A to Z." }
+}
+
+fn parse_side(text: Str) -> Side {
+  if text.parse_digits(10) is some(number) and Side.of(number) is some(side) { return side }
+  fail Mistake { advice: "a grid's size is a number from 3 to {max_side}." }
 }

@@ -29,6 +29,22 @@ test "a bad letter, direction or name is refused" {
   }
 }
 
+test "a table is opened with a size from 3 to 26, or with none" {
+  size = each(3..=26)
+  expect parse("OPEN Den {size}") == :open("den", size)
+  expect parse("open den") == :open("den", none)
+}
+
+test "a bad size or name for a table is refused" {
+  expect parse("open den {each("2", "27", "0", "-3", "+3", "3x3", "9".repeat(30))}") fails Mistake {
+    advice: "a grid's size is a number from 3 to 26.",
+  }
+
+  expect parse("{each("open", "go")} {each("a".repeat(17), "a1", "\u{1b}[2J")}") fails Mistake {
+    advice: "a name is 1 to 16 letters, from A to Z.",
+  }
+}
+
 test "a command with a part missing is answered with an example" {
   expect parse("owl c4") fails Mistake {
     advice: "give a square and a direction, as in: owl d4 left",
@@ -36,6 +52,8 @@ test "a command with a part missing is answered with an example" {
 }
 
 test "no line causes a panic" (verb: u8, rest: [u8]) {
-  start = ["", "letter ", "letter c4 ", "owl ", "turn c4 ", "join ", "check "][verb % 7]
+  start = [
+    "", "letter ", "letter c4 ", "owl ", "turn c4 ", "join ", "check ", "open ", "open den ", "go ",
+  ][verb % 10]
   _ = parse(concat([start, rest])) catch _ { return }
 }

@@ -814,6 +814,127 @@ test "an address over its share is told so, until one of its connections ends" w
   })
 }
 
+const no_seats = "Nobody has a seat. Type join and a name to take one.\n"
+
+// Ann and Bob start a game at main, and Cy and Di start one at den. Returns Cy's way back in.
+fn start_two_games() -> Text {
+  start_game(["ann", "bob"])
+  _ = send("cy", "open den 3\n")
+  _ = send("di", "go den\n")
+  rejoin = join_for_key("cy")
+  _ = send("di", "join di\n")
+  expect send("cy", "start\n").ends_with("cy to move.\n")
+  catch_up(["di"])
+  rejoin
+}
+
+test "somebody who comes too late for a game can open a table of their own" with scenarios {
+  with_server(() => {
+    start_game(["ann", "bob"])
+    catch_up(["cy", "di"])
+    expect send("cy", each("join cy\n", "start\n"))
+      == "No: a game is on. You can watch it, join the next one, or open a table.\n"
+    expect send("cy", "open Den 3\n") == "You're at den.\n{no_seats}"
+    expect send("di", "go den\n") == "You're at den.\n{no_seats}"
+    expect receive("cy") == ""
+
+    expect send("cy", "join ann\n").ends_with("Seated: ann. Waiting for another player.\n")
+    expect send("di", "join di\n").ends_with("Seated: ann, di. Any of them can type start.\n")
+    expect receive("ann") + receive("bob") == ""
+  })
+}
+
+test "each table has its own game, and a watcher is sent only the one that they're at"
+    with scenarios {
+  with_server(() => {
+    _ = start_two_games()
+    catch_up(["watcher"])
+    for at, move in ["letter a1 a\n", "letter b1 t\n", "owl c1 left\n"] {
+      for name in [["ann", "cy"], ["bob", "di"]][at % 2] {
+        catch_up([name])
+        news = send(name, move)
+        expect news.starts_with("{name} puts")
+        expect receive("watcher") == if name is "ann" | "bob" { news } else { "" }
+      }
+    }
+
+    for name in ["ann", "cy"] {
+      expect send(name, "paid\n") == "The owl on c1 reads AT (a1-b1): 2 points to {name}.\n"
+      expect send(name, "owls\n") == "{name}'s owl on c1 faces left and sees AT.\n"
+    }
+
+    catch_up(["bob", "di"])
+    expect send("bob", "letter d1 c\n").starts_with("bob puts C on d1.\n")
+    expect send("di", "letter d1 c\n") == "No: that square is off the grid.\n"
+
+    catch_up(["ann", "watcher"])
+    board = send("di", "board\n")
+    expect board.ends_with("  3  .  .  .\n\nScore: [1] cy 2   [2] di 0\ndi to move.\n")
+    expect send("watcher", "go den\n") == "You're at den.\n{board}"
+    expect send("ann", "pass\n").starts_with("ann passes.\n")
+    expect receive("watcher") == ""
+    expect send("di", "pass\n") == receive("watcher")
+  })
+}
+
+test "a refused open or go gets the first reason that applies, and changes nothing" with scenarios {
+  with_server(() => {
+    _ = start_two_games()
+    catch_up(["watcher"])
+    for line in ["go main\n", "go attic\n", "open main\n", "open den\n", "open attic\n"] {
+      expect send("cy", line) == "No: leave your seat first.\n"
+    }
+
+    expect send("watcher", "go attic\n") == "No: there's no such table.\n"
+    for line in ["open MAIN\n", "open den\n"] {
+      expect send("watcher", line) == "No: that table is already open.\n"
+    }
+
+    for line in ["open attic 2\n", "open attic 27\n", "open a1\n", "open\n", "go\n", "go den 3\n"] {
+      advice = send("watcher", line)
+      expect advice.starts_with("No: ") and send("cy", line) == advice
+    }
+
+    expect send("cy", "leave\n").contains("Game over: only one player is left. di wins.\n")
+    start_game(["cy", "di"])
+    expect send("cy", "board\n").starts_with("\n     a  b  c\n")
+    expect receive("watcher") == ""
+  })
+}
+
+test "a player can look at their own table again, and can go once they're out" with scenarios {
+  with_server(() => {
+    _ = send("di", "open den\n")
+    start_game(["ann", "bob", "cy"])
+    expect send("ann", "go main\n") == "You're at main.\n{send("bob", "board\n")}"
+    expect send("ann", "leave\ngo den\n").ends_with("bob to move.\nYou're at den.\n{no_seats}")
+    expect send("ann", "join ann\ngo main\n").ends_with("No: leave your seat first.\n")
+  })
+}
+
+test "each table's clock runs by itself" with scenarios {
+  with_server(() => {
+    _ = start_two_games()
+    wait(100s)
+    _ = send("ann", "letter a1 a\n")
+    catch_up(["bob"])
+    wait(81s)
+    expect receive("di").starts_with("cy runs out of time, and passes.\n")
+    expect receive("bob") == ""
+    wait(100s)
+    expect receive("bob").starts_with("bob runs out of time, and passes.\n")
+    expect receive("di") == ""
+  })
+}
+
+test "of the clients that open one table at once, just one does" with scenarios {
+  with_server(() => {
+    replies = simulate(only: [], () => tasks.map_index(3, i => send("client-{i}", "open den\n")))
+    expect replies.count(reply => reply.ends_with("You're at den.\n{no_seats}")) == 1
+    expect replies.count(reply => reply.ends_with("No: that table is already open.\n")) == 2
+  })
+}
+
 // Reading the time panics between these two moments, as a change does when memory is short.
 shared type FaultyClock { from: MonotonicTime, until: MonotonicTime }
 

@@ -25,8 +25,8 @@ spec fn Seat.chances(self) -> Int {
 }
 
 pub type Room {
-  side: Side,
-  turn_time: Duration,
+  pub readonly side: Side,
+  pub readonly turn_time: Duration,
   // The connections that are at this table, with a seat or without.
   pub readonly present: Set<Client> = Set(),
   seats: List<Seat> = [],
@@ -160,7 +160,7 @@ pub table Refusal | advice: Str {
   name_taken      | "that name is taken."
   not_seated      | "you don't have a seat."
   too_few_players | "a game needs at least two players."
-  game_is_on      | "a game is on. You can watch it, and join the next one."
+  game_is_on      | "a game is on. You can watch it, join the next one, or open a table."
   no_game         | "no game is being played."
 }
 
@@ -207,6 +207,8 @@ fn Room.announce(self, edit outboxes: Outboxes, edit tx: Tx, take text: Text) {
 }
 
 pub fn Room.admit(edit self, client: Client) { @present.add(client) }
+
+pub fn Room.see_off(edit self, client: Client) { @present.swap_remove(client) }
 
 // During a game, the seat is kept for its player, whose clock goes on running.
 pub fn Room.disconnect(edit self, edit outboxes: Outboxes, edit tx: Tx, client: Client) {

@@ -133,6 +133,7 @@ fn answer(client: Client, line: [u8], list: WordList) {
   }) catch e {
     advice: Text = match e {
       command.Mistake(mistake) => mistake.advice
+      club.Refusal(refusal) => refusal.advice
       room.Refusal(refusal) => refusal.advice
       game.Refusal(refusal) => refusal.advice
       grid.Refusal(refusal) => refusal.advice
@@ -172,6 +173,8 @@ fn obey(edit club: Club, edit tx: Tx, client: Client, request: Command, list: Wo
     :owls => club.outboxes.tell(edit tx, client, view.readings(club.room_of(client).latest_game()))
     :paid =>
       club.outboxes.tell(edit tx, client, view.all_payments(club.room_of(client).latest_game()))
+    :open(name, side) => club.open(edit tx, client, name, side)
+    :go(name) => club.go(edit tx, client, name)
     :check(word) => {
       verdict = if list.has(word) { "is" } else { "isn't" }
       club.outboxes.tell(edit tx, client, "{word.upper_ascii()} {verdict} in the word list.\n")
