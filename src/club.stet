@@ -10,6 +10,8 @@ import ./seat_key { Guess }
 import ./words { WordList }
 
 const main_name: Name = "main"
+const max_tables = 100  // besides main
+const max_tables_per_address = 40
 
 pub shared port Shared = SharedState<Club>
 
@@ -17,6 +19,9 @@ pub type Club {
   pub outboxes: Outboxes = Outboxes.new(),
   // A change copies only the rooms that it edits, so one game doesn't pay for the others.
   rooms: Table<Name, Room>,
+  // The address that opened each table but main, oldest first. It's frozen because every change to
+  // the club would copy it otherwise.
+  openers: Frozen<Map<Name, Text>> = Frozen.of(Map()),
   // The table that each connection is at.
   places: Table<Client, Name> = Table(),
 }
@@ -25,6 +30,7 @@ pub table Refusal | advice: Str {
   seated          | "leave your seat first."
   no_such_table   | "there's no such table."
   already_open    | "that table is already open."
+  no_room         | "there's no room for another table."
 }
 
 fn Club.visit_tables(edit self, edit visitor: Visitor) {
@@ -65,12 +71,19 @@ pub fn Club.disconnect(edit self, edit tx: Tx, client: Client) {
   @rooms.at_to_edit(name).disconnect(edit @outboxes, edit tx, client)
 }
 
+fn Club.has_room_for(self, address: Str) -> Bool {
+  @openers.size < max_tables
+    and @openers.count((_, opener) => opener == address) < max_tables_per_address
+}
+
 // Opens a table and takes the client there. With no `side`, it has the host's, as main does.
-pub fn Club.open(edit self, edit tx: Tx, client: Client, name: Name, side: Side?) {
+pub fn Club.open(edit self, edit tx: Tx, client: Client, address: Str, name: Name, side: Side?) {
   if @is_seated(client) { fail Refusal.seated }
   if @rooms.has(name) { fail Refusal.already_open }
+  if not @has_room_for(address) { fail Refusal.no_room }
   main = @room_named(main_name)
   @rooms.put(name, Room.new(side else main.side, main.turn_time))
+  @openers.edit_value(openers => openers[name] = address)
   @go(edit tx, client, name)
 }
 

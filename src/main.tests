@@ -717,12 +717,12 @@ fn connect_from(machine: Str, count: Int, text: Str) -> List<net.Conn> {
 }
 
 // Returns what each of these connections has been sent since it was last asked.
-fn received_by(sockets: [net.Conn]) -> List<Text> {
-  sockets.map(socket => {
-    var bytes = List<u8>()
-    _ = Net.read_some(socket, edit bytes, 64 << 10)
-    bytes.utf8_lossy()
-  })
+fn received_by(sockets: [net.Conn]) -> List<Text> { sockets.map(socket => received_on(socket)) }
+
+fn received_on(socket: net.Conn) -> Text {
+  var bytes = List<u8>()
+  _ = Net.read_some(socket, edit bytes, 64 << 10)
+  bytes.utf8_lossy()
 }
 
 // Connects this many watchers, from several addresses. Each has typed a line, and had its answer.
@@ -932,6 +932,43 @@ test "of the clients that open one table at once, just one does" with scenarios 
     replies = simulate(only: [], () => tasks.map_index(3, i => send("client-{i}", "open den\n")))
     expect replies.count(reply => reply.ends_with("You're at den.\n{no_seats}")) == 1
     expect replies.count(reply => reply.ends_with("No: that table is already open.\n")) == 2
+  })
+}
+
+const no_room = "No: there's no room for another table.\n"
+
+// Returns the answer to a line, on a connection that `connect_from` made.
+fn ask(socket: net.Conn, line: Str) -> Text {
+  _ = received_on(socket)
+  _ = Net.write(socket, line)
+  wait(1s)
+  received_on(socket)
+}
+
+// Each of these connections opens a table, whose name is the machine's and two more letters.
+fn open_tables(machine: Str, count: Int) -> List<net.Conn> {
+  sockets = connect_from(machine, count, "")
+  for at, socket in sockets {
+    name = "{machine}{Char(u8('a' + at / 26))}{Char(u8('a' + at % 26))}"
+    expect ask(socket, "open {name}\n") == "You're at {name}.\n{no_seats}"
+  }
+
+  sockets
+}
+
+test "there's room for 100 tables besides main, and for 40 from one address" with scenarios {
+  with_server(() => {
+    first = open_tables("first", 40)
+    expect ask(first[0], "open den\n") == no_room
+    expect ask(connect_from("first", 1, "")[0], "open den\n") == no_room
+    expect ask(first[0], "open main\n") == "No: that table is already open.\n"
+
+    _second = open_tables("second", 40)
+    third = open_tables("third", 20)
+    fourth = connect_from("fourth", 1, "")
+    expect ask(fourth[0], "open den\n") == no_room
+    expect ask(third[0], "open den\n") == no_room
+    expect ask(fourth[0], "go den\n") == "No: there's no such table.\n"
   })
 }
 

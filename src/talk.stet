@@ -81,7 +81,7 @@ fn converse(edit connection: listener.Connection, address: Str, list: WordList) 
       if not pause(edit connection, visit.client, delay) { return }
     }
 
-    if not line.trim().is_empty() { answer(visit.client, line, list) }
+    if not line.trim().is_empty() { answer(visit.client, address, line, list) }
   }
 }
 
@@ -127,9 +127,9 @@ fn asks_for_seat(line: [u8]) -> Bool {
 
 // People make typing mistakes, so a bad line gets advice and the connection stays open. The
 // listener itself turns away a browser's request.
-fn answer(client: Client, line: [u8], list: WordList) {
+fn answer(client: Client, address: Str, line: [u8], list: WordList) {
   shared_state.change(Shared, (club, tx) => {
-    obey(edit club, edit tx, client, command.parse(line), list)
+    obey(edit club, edit tx, client, address, command.parse(line), list)
   }) catch e {
     advice: Text = match e {
       command.Mistake(mistake) => mistake.advice
@@ -143,7 +143,14 @@ fn answer(client: Client, line: [u8], list: WordList) {
   }
 }
 
-fn obey(edit club: Club, edit tx: Tx, client: Client, request: Command, list: WordList) {
+fn obey(
+  edit club: Club,
+  edit tx: Tx,
+  client: Client,
+  address: Str,
+  request: Command,
+  list: WordList,
+) {
   claim never panics except [Outboxes.post, shared_state.Table.at, shared_state.Table.put]
 
   // Once a connection has been told goodbye, nothing that it has sent changes anything.
@@ -173,7 +180,7 @@ fn obey(edit club: Club, edit tx: Tx, client: Client, request: Command, list: Wo
     :owls => club.outboxes.tell(edit tx, client, view.readings(club.room_of(client).latest_game()))
     :paid =>
       club.outboxes.tell(edit tx, client, view.all_payments(club.room_of(client).latest_game()))
-    :open(name, side) => club.open(edit tx, client, name, side)
+    :open(name, side) => club.open(edit tx, client, address, name, side)
     :go(name) => club.go(edit tx, client, name)
     :check(word) => {
       verdict = if list.has(word) { "is" } else { "isn't" }

@@ -27,13 +27,13 @@ fn transcript(seed: Int) -> List<Text> {
     at = rng.below(people.size)
     edit person = people[at]
     match rng.below(12) {
-      0 | 1 | 2 => answer(person.client, "join {names[at]}", list)
-      3 => answer(person.client, "rejoin {person.key}{["", " please"][rng.below(2)]}", list)
+      0 | 1 | 2 => answer(person.client, "home", "join {names[at]}", list)
+      3 => answer(person.client, "home", "rejoin {person.key}{["", " please"][rng.below(2)]}", list)
       4 => {
         // They come back on a new connection, and the old one may still seem to be open.
         if rng.below(2) == 0 { disconnect(person.client) }
         person.client = connect()
-        answer(person.client, "rejoin {person.key}", list)
+        answer(person.client, "home", "rejoin {person.key}", list)
       }
       5 => {
         _ = tasks.sleep(3m)
@@ -42,7 +42,7 @@ fn transcript(seed: Int) -> List<Text> {
           (club, tx) => club.enforce_deadline(edit tx, "main", Clock.monotonic()),
         )
       }
-      else => answer(person.client, lines[rng.below(lines.size)], list)
+      else => answer(person.client, "home", lines[rng.below(lines.size)], list)
     }
 
     for reader in 0..people.size {
