@@ -45,13 +45,24 @@ pub fn new(side: Side, turn_time: Duration) -> SharedState<Club> {
   shared_state.new(Club { rooms }, Club.visit_tables)
 }
 
-pub fn Club.names(self) -> List<Name> { @rooms.keys() }
+// Lists the open tables, oldest first.
+pub fn Club.names(self) -> List<Name> { [main_name] + @openers.keys() }
 
 fn Club.room_named(self, name: Name) -> read Room {
   @rooms.get(name) else panic("the table is open")
 }
 
 pub fn Club.room_of(self, client: Client) -> read Room { @room_named(@places.at(client)) }
+
+pub fn Club.listing(self, client: Client) -> Text {
+  var text = ""
+  for name in @names() {
+    room = @room_named(name)
+    text.add("{name}, {room.side}x{room.side}: {room.summary()}.\n")
+  }
+
+  "{text}You're at {@places.at(client)}.\n"
+}
 
 fn Club.is_seated(self, client: Client) -> Bool { @room_of(client).seat_of(client) is not none }
 

@@ -20,6 +20,7 @@ pub type Command =
   | paid
   | open(Name, Side?)
   | go(Name)
+  | tables
   | check(Text)
   | help
   | quit
@@ -75,6 +76,7 @@ pub fn parse(line: [u8]) -> Command fails Mistake {
     ["open", name] => :open(parse_name(name), none)
     ["open", name, size] => :open(parse_name(name), parse_side(size))
     ["go", name] => :go(parse_name(name))
+    ["tables"] => :tables
     ["check", word] if words.is_spellable(word) => :check(word)
     ["help"] => :help
     ["quit"] => :quit

@@ -828,6 +828,11 @@ fn start_two_games() -> Text {
   rejoin
 }
 
+fn tables(connection: Str) -> List<Text> {
+  catch_up([connection])
+  send(connection, "tables\n").lines().map(line => Text(line))
+}
+
 test "somebody who comes too late for a game can open a table of their own" with scenarios {
   with_server(() => {
     start_game(["ann", "bob"])
@@ -840,6 +845,8 @@ test "somebody who comes too late for a game can open a table of their own" with
 
     expect send("cy", "join ann\n").ends_with("Seated: ann. Waiting for another player.\n")
     expect send("di", "join di\n").ends_with("Seated: ann, di. Any of them can type start.\n")
+    expect tables("di")
+      == ["main, 4x4: playing ann, bob.", "den, 3x3: seated ann, di.", "You're at den."]
     expect receive("ann") + receive("bob") == ""
   })
 }
@@ -880,7 +887,7 @@ test "each table has its own game, and a watcher is sent only the one that they'
 test "a refused open or go gets the first reason that applies, and changes nothing" with scenarios {
   with_server(() => {
     _ = start_two_games()
-    catch_up(["watcher"])
+    before = tables("watcher")
     for line in ["go main\n", "go attic\n", "open main\n", "open den\n", "open attic\n"] {
       expect send("cy", line) == "No: leave your seat first.\n"
     }
@@ -895,7 +902,9 @@ test "a refused open or go gets the first reason that applies, and changes nothi
       expect advice.starts_with("No: ") and send("cy", line) == advice
     }
 
+    expect tables("watcher") == before
     expect send("cy", "leave\n").contains("Game over: only one player is left. di wins.\n")
+    expect tables("watcher")[1] == "den, 3x3: free."
     start_game(["cy", "di"])
     expect send("cy", "board\n").starts_with("\n     a  b  c\n")
     expect receive("watcher") == ""
@@ -909,6 +918,22 @@ test "a player can look at their own table again, and can go once they're out" w
     expect send("ann", "go main\n") == "You're at main.\n{send("bob", "board\n")}"
     expect send("ann", "leave\ngo den\n").ends_with("bob to move.\nYou're at den.\n{no_seats}")
     expect send("ann", "join ann\ngo main\n").ends_with("No: leave your seat first.\n")
+  })
+}
+
+test "the list of tables is oldest first, and names the players who are still in" with scenarios {
+  with_server(() => {
+    expect tables("watcher") == ["main, 4x4: free.", "You're at main."]
+    start_game(["cy", "ann", "bob"])
+    _ = send("ann", "leave\nopen zoo 26\n")
+    close("cy")
+    _ = send("di", "open attic\njoin di\n")
+    expect tables("ann") == [
+      "main, 4x4: playing cy, bob.",
+      "zoo, 26x26: free.",
+      "attic, 4x4: seated di.",
+      "You're at zoo.",
+    ]
   })
 }
 

@@ -202,6 +202,14 @@ pub fn Room.scene(self) -> Text {
   if @game_in_play() is some(game) { view.position(game) } else { @seating() }
 }
 
+// Says who is here to play, for the list of tables. A player has a key until they're out.
+pub fn Room.summary(self) -> Text {
+  if @seats.is_empty() { return "free" }
+  verb = if @is_playing() { "playing" } else { "seated" }
+  names = @seats.filter(seat => seat.key is not none).map(seat => seat.name)
+  "{verb} {names.join(", ")}"
+}
+
 fn Room.announce(self, edit outboxes: Outboxes, edit tx: Tx, take text: Text) {
   outboxes.tell_all(edit tx, @present, text)
 }

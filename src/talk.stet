@@ -182,6 +182,7 @@ fn obey(
       club.outboxes.tell(edit tx, client, view.all_payments(club.room_of(client).latest_game()))
     :open(name, side) => club.open(edit tx, client, address, name, side)
     :go(name) => club.go(edit tx, client, name)
+    :tables => club.outboxes.tell(edit tx, client, club.listing(client))
     :check(word) => {
       verdict = if list.has(word) { "is" } else { "isn't" }
       club.outboxes.tell(edit tx, client, "{word.upper_ascii()} {verdict} in the word list.\n")
