@@ -80,6 +80,7 @@ pub fn Club.disconnect(edit self, edit tx: Tx, client: Client) {
   @places.remove(client)
   @outboxes.close(client)
   @rooms.at_to_edit(name).disconnect(edit @outboxes, edit tx, client)
+  @close_if_deserted(name)
 }
 
 fn Club.has_room_for(self, address: Str) -> Bool {
@@ -107,6 +108,7 @@ pub fn Club.go(edit self, edit tx: Tx, client: Client, name: Name) {
     @rooms.at_to_edit(from).see_off(client)
     @rooms.at_to_edit(name).admit(client)
     @places.put(client, name)
+    @close_if_deserted(from)
   }
 
   @outboxes.tell(edit tx, client, "You're at {name}.\n{@room_named(name).scene()}")
@@ -132,9 +134,17 @@ pub fn Club.leave(edit self, edit tx: Tx, client: Client) {
   @rooms.at_to_edit(@places.at(client)).leave(edit @outboxes, edit tx, client)
 }
 
+// Does nothing if the table has closed since the clock listed it.
 pub fn Club.enforce_deadline(edit self, edit tx: Tx, name: Name, now: MonotonicTime) {
   claim never panics except [Outboxes.post, shared_state.Table.at, shared_state.Table.put]
 
   edit room = @rooms.get_to_edit(name) else return
   room.enforce_deadline(edit @outboxes, edit tx, now)
+  @close_if_deserted(name)
+}
+
+fn Club.close_if_deserted(edit self, name: Name) {
+  if name == main_name or not @room_named(name).is_deserted() { return }
+  @rooms.remove(name)
+  @openers.edit_value(openers => openers.retain((other, _) => other != name))
 }

@@ -41,10 +41,10 @@ KeysByAddress is Net {
   }
 }
 
-fn with_server(scenario: fn()) {
+fn with_server(flags: [Str] = [], scenario: fn()) {
   scenarios.run(
     () => with Net = KeysByAddress {} { main() },
-    settings: ["--listen", "0.0.0.0:8090", "--words", "words.txt", "--size", "4"],
+    settings: ["--listen", "0.0.0.0:8090", "--words", "words.txt", "--size", "4"] + flags,
     files: [("words.txt", "at\ncat\nstop\npots\nnoon\n")],
     scenario,
   )
@@ -960,6 +960,68 @@ test "of the clients that open one table at once, just one does" with scenarios 
   })
 }
 
+test "a table closes when the last connection leaves it, and its name is free again"
+    with scenarios {
+  with_server(() => {
+    _ = send("ann", "open den\n")
+    expect send("ann", "go den\n") == "You're at den.\n{no_seats}"
+    _ = send("bob", "go den\n")
+    _ = send("ann", "open attic 26\n")
+    expect tables("ann")
+      == ["main, 4x4: free.", "den, 4x4: free.", "attic, 26x26: free.", "You're at attic."]
+
+    match each("quits", "drops", "drops from a seat", "goes", "gives a wrong key") {
+      "quits" => _ = send("bob", "quit\n")
+      "drops" => close("bob")
+      "drops from a seat" => {
+        _ = send("bob", "join bob\n")
+        close("bob")
+      }
+      "goes" => _ = send("bob", "go main\n")
+      else => _ = send("bob", "rejoin 0\n")
+    }
+
+    expect tables("ann") == ["main, 4x4: free.", "attic, 26x26: free.", "You're at attic."]
+    _ = send("ann", "open den\n")
+    expect tables("ann") == ["main, 4x4: free.", "den, 4x4: free.", "You're at den."]
+  })
+}
+
+test "a game whose players have all dropped runs out, and nothing of it is kept" with scenarios {
+  with_server(["--turn-time", "2s"], () => {
+    rejoin = start_two_games()
+    for name in ["cy", "di"] { close(name) }
+    expect tables("watcher")[1] == "den, 3x3: playing cy, di."
+    for at, square in ["a1", "b1", "c1", "d1", "a2", "b2", "c2", "d2"] {
+      name = ["ann", "bob"][at % 2]
+      expect send(name, "letter {square} x\n").contains("{name} puts X on {square}.\n")
+      wait(900ms)
+    }
+
+    expect not receive("watcher").contains("runs out of time")
+    expect tables("watcher") == ["main, 4x4: playing ann, bob.", "You're at main."]
+    expect send("cy again", rejoin).ends_with("That key doesn't fit any seat. Goodbye.\n")
+    expect send("newcomer", "open den\n").ends_with("You're at den.\n{no_seats}")
+    expect tables("newcomer")[1] == "den, 4x4: free."
+    expect send("newcomer", "board\n") == "No: no game is being played.\n"
+  })
+}
+
+test "somebody who goes to a table as its last watcher leaves gets in, or is refused"
+    with scenarios {
+  with_server(() => {
+    _ = send("ann", "open den\n")
+    catch_up(["bob"])
+    moves = [("ann", "go main\n"), ("bob", "go den\n")]
+    replies = simulate(only: [], () => tasks.map(moves, ((name, line)) => send(name, line)))
+    if replies[1] == "No: there's no such table.\n" {
+      expect tables("bob") == ["main, 4x4: free.", "You're at main."]
+    } else {
+      expect tables("bob") == ["main, 4x4: free.", "den, 4x4: free.", "You're at den."]
+    }
+  })
+}
+
 const no_room = "No: there's no room for another table.\n"
 
 // Returns the answer to a line, on a connection that `connect_from` made.
@@ -994,6 +1056,21 @@ test "there's room for 100 tables besides main, and for 40 from one address" wit
     expect ask(fourth[0], "open den\n") == no_room
     expect ask(third[0], "open den\n") == no_room
     expect ask(fourth[0], "go den\n") == "No: there's no such table.\n"
+
+    _ = ask(first[0], "go main\n")
+    expect ask(fourth[0], "open den\n") == "You're at den.\n{no_seats}"
+  })
+}
+
+test "a table counts against the address that opened it until it closes" with scenarios {
+  with_server(() => {
+    club = open_tables("club", 40)
+    _ = send("guest", "go clubaa\n")
+    _ = ask(club[0], "go main\n")
+    expect ask(club[0], "open den\n") == no_room
+    close("guest")
+    wait(1s)
+    expect ask(club[0], "open den\n") == "You're at den.\n{no_seats}"
   })
 }
 

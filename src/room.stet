@@ -189,6 +189,8 @@ fn Room.is_playing(self) -> Bool {
   @game_in_play() is not none
 }
 
+pub fn Room.is_deserted(self) -> Bool { @present.is_empty() and not @is_playing() }
+
 fn Room.seating(self) -> Text {
   match @seats {
     [] => "Nobody has a seat. Type join and a name to take one.\n"
