@@ -118,7 +118,20 @@ pub fn Club.join(edit self, edit tx: Tx, client: Client, name: Name) {
   @rooms.at_to_edit(@places.at(client)).join(edit @outboxes, edit tx, client, name)
 }
 
+fn Club.table_for(self, guess: Guess) -> Name? {
+  for name in @names() {
+    if @room_named(name).seat_for(guess) is not none { return name }
+  }
+
+  none
+}
+
+// Takes the client to the key's table first, if that's another one.
 pub fn Club.rejoin(edit self, edit tx: Tx, client: Client, guess: Guess) {
+  if not @is_seated(client) and @table_for(guess) is some(name) and name != @places.at(client) {
+    @go(edit tx, client, name)
+  }
+
   @rooms.at_to_edit(@places.at(client)).rejoin(edit @outboxes, edit tx, client, guess)
 }
 

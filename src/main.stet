@@ -8,13 +8,12 @@ import server/config
 import server/listener
 import ./club { Shared }
 import ./grid { Side }
-import ./room
 import ./seat_key
 import ./talk
 import ./words { WordList }
 
 // Only a rejoin can try a key, and a wrong one ends the connection.
-claim never uses seat_key.SeatKey.fits except [room.Room.rejoin]
+claim never uses seat_key.SeatKey.fits except [club.Club.rejoin]
 
 type TurnTime = Duration where it >= 1s
 

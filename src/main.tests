@@ -1022,6 +1022,70 @@ test "somebody who goes to a table as its last watcher leaves gets in, or is ref
   })
 }
 
+test "a key gets its seat back from any table, and takes its player there" with scenarios {
+  with_server(() => {
+    rejoin = start_two_games()
+    board = send("di", "board\n")
+    expect board.ends_with("cy to move.\n")
+    for name in ["cy", "di"] { close(name) }
+    expect tables("watcher")[1] == "den, 3x3: playing cy, di."
+
+    _ = send("cy again", "open attic\n")
+    expect send("cy again", rejoin) == "You're at den.\n{board}cy is back.\n"
+    expect send("cy again", "letter a1 a\n").starts_with("cy puts A on a1.\n")
+    expect tables("cy again")
+      == ["main, 4x4: playing ann, bob.", "den, 3x3: playing cy, di.", "You're at den."]
+    expect receive("ann") + receive("bob") == ""
+  })
+}
+
+test "a rejoin doesn't move somebody who has a seat, or who is at the key's table" with scenarios {
+  with_server(() => {
+    rejoin = start_two_games()
+    expect send("ann", rejoin) == "No: you already have a seat.\n"
+    expect receive("cy") == ""
+
+    _ = send("cy again", "go den\n")
+    expect send("cy again", rejoin) == "cy is back.\n"
+    expect receive("cy") == "You've rejoined from somewhere else. Goodbye.\n"
+  })
+}
+
+test "a key takes only its own seat, though another table has a player of that name"
+    with scenarios {
+  with_server(() => {
+    rejoin = join_for_key("ann")
+    _ = send("another ann", "open den\njoin ann\n")
+    _ = send("ann again", "go den\n")
+    expect send("ann again", rejoin)
+      == "You're at main.\nSeated: ann. Waiting for another player.\nann is back.\n"
+    expect receive("another ann") == ""
+  })
+}
+
+test "when a rejoin races the clock that would close its table, just one of them wins"
+    with scenarios {
+  set_time_limit(120s)
+  with_server(["--turn-time", "2s"], () => {
+    _ = send("cy", "open den\n")
+    rejoin = join_for_key("cy")
+    _ = send("di", "go den\njoin di\nstart\n")
+    for name in ["cy", "di"] { close(name) }
+    catch_up(["cy again"])
+
+    // Both turns have run out after four to six seconds.
+    wait(2s + 500ms * each(0..8))
+    reply = simulate(only: [], () => send("cy again", rejoin))
+    wait(5s)
+    if reply == "That key doesn't fit any seat. Goodbye.\n" {
+      expect tables("watcher") == ["main, 4x4: free.", "You're at main."]
+    } else {
+      expect reply.starts_with("You're at den.\n") and reply.contains("cy is back.\n")
+      expect tables("cy again") == ["main, 4x4: free.", "den, 4x4: free.", "You're at den."]
+    }
+  })
+}
+
 const no_room = "No: there's no room for another table.\n"
 
 // Returns the answer to a line, on a connection that `connect_from` made.

@@ -170,6 +170,10 @@ pub fn Room.seat_of(self, client: Client) -> Size? {
   @seats.find_where(seat => seat.client == client)
 }
 
+pub fn Room.seat_for(self, guess: Guess) -> Size? {
+  @seats.find_where(seat => seat.key is some(key) and key.fits(guess))
+}
+
 pub fn Room.latest_game(self) -> read Game {
   claim if @game is some(game) { succeeds and identical(result, game) } else { fails }
 
@@ -293,7 +297,7 @@ pub fn Room.rejoin(edit self, edit outboxes: Outboxes, edit tx: Tx, client: Clie
   }
 
   if @seat_of(client) is not none { fail Refusal.already_seated }
-  at = @seats.find_where(seat => seat.key is some(key) and key.fits(guess))
+  at = @seat_for(guess)
     else return outboxes.dismiss(edit tx, client, "That key doesn't fit any seat. Goodbye.\n")
 
   if replace(edit @seats[at].client, client) is some(previous) {

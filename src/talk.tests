@@ -6,10 +6,11 @@ const list = words.parse("a\n")
 const names: List<Text> = ["ann", "bob", "cy", "di"]
 const key_size = 32
 
-// Between them, these reach every command and every kind of refusal.
+// Between them, these reach every command, and every kind of refusal but the limits on tables.
 const lines: List<Text> = [
   "start", "start", "pass", "letter a1 a", "owl b1 left", "turn b1 up", "owl z9 up", "leave",
   "board", "owls", "paid", "check a", "help", "quit", "hoot", "join ann", "rejoin 0123",
+  "open den", "open attic 4", "go den", "go main", "tables",
 ]
 
 // One of the people in `names`, with the latest key that they were sent.
@@ -23,7 +24,7 @@ fn connect() -> Client {
 fn transcript(seed: Int) -> List<Text> {
   var rng = random.new(seed), people = names.map(_ => Person { client: connect() })
   var sent = List<Text>()
-  for _ in 0..80 {
+  for _ in 0..120 {
     at = rng.below(people.size)
     edit person = people[at]
     match rng.below(12) {
@@ -37,10 +38,9 @@ fn transcript(seed: Int) -> List<Text> {
       }
       5 => {
         _ = tasks.sleep(3m)
-        shared_state.change(
-          Shared,
-          (club, tx) => club.enforce_deadline(edit tx, "main", Clock.monotonic()),
-        )
+        shared_state.change(Shared, (club, tx) => {
+          for name in club.names() { club.enforce_deadline(edit tx, name, Clock.monotonic()) }
+        })
       }
       else => answer(person.client, "home", lines[rng.below(lines.size)], list)
     }
