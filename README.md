@@ -11,11 +11,12 @@ once on the same squares.
     tmp/main --listen 127.0.0.1:7777 --words words.txt
 
 The word list has a word on each line. words.txt is a small one to try the game with, and a real
-dictionary makes a better game. `--size 9` sets the grid's side (3 to 26, or 7 by default), and
-`--turn-time 10m` sets the time for a move (3 minutes by default).
+dictionary makes a better game. `--size 9` sets the grid's side (3 to 26, or 7 by default) at any
+table that doesn't choose its own, and `--turn-time 10m` sets the time for a move at every table (3
+minutes by default).
 
-A server has one grid, and keeps its game in memory only. Anyone who can reach the port can watch or
-take a free seat, and nothing is encrypted.
+A server keeps its tables and games in memory only. Anyone who can reach the port can open a table,
+watch at any or take a free seat, and nothing is encrypted.
 
 It takes 1,000 connections, and 400 from any one address, so one stranger can't keep a player from
 rejoining. There are two limits to that. Many addresses together can still fill the server, and as
@@ -50,6 +51,25 @@ A turn is idle if it places no tile and pays no word: a pass, a turn that runs o
 owl for no points. The game ends as soon as every player who's still in has three, and the board
 warns of the last round. A tile, or a payment to anybody, wipes out everyone's idle turns. NOTES.md
 has the finer rules.
+
+## Tables
+
+Each table has its own seats, game and clock, and you're sent only the news of the one that you're
+at. Everyone begins at `main`, which is always open.
+
+| Type | To |
+|-|-|
+| `tables` | list the tables, oldest first, with their sizes and players |
+| `open den` | open a table with the host's size of grid, and go to it |
+| `open den 5` | do the same with a size of your own, from 3 to 26 |
+| `go den` | go to a table, or see the one that you're at again |
+
+A table's name is 1 to 16 letters. You arrive without a seat, and have to `leave` yours before you
+go elsewhere. `rejoin` works from any table, and takes you to your seat.
+
+A table other than `main` closes as soon as nobody is at it and no game is on. A game whose players
+have all dropped stays open for them, with its clock running, until it ends. There may be 100 tables
+besides `main`, and 40 of those may have been opened from one address.
 
 ## What's proved, and what's tested
 

@@ -41,6 +41,9 @@ pub const help = """
   A turn is idle if it places no tile and pays no word. The game ends once every
   player has three idle turns. A tile or a payment wipes out everyone's.
 
+  Each table has its own seats, game and clock, and you hear only the one that
+  you're at. You begin at main. Any other closes once it has nobody and no game.
+
   On your turn:
     letter c4 t      put a letter on an empty square
     owl d4 left      put your owl on an empty square: up, down, left or right
@@ -48,12 +51,15 @@ pub const help = """
     pass             the game ends when everyone passes, or the grid is full
   At any time:
     join NAME        take a seat
-    rejoin KEY       get your seat back after you've been cut off
+    rejoin KEY       get your seat back, from any table, after being cut off
     start            start the game, once everyone has a seat
     leave            give up your seat, and just watch
     board            show the grid and the scores
     owls             show what each owl sees
     paid             show the words that have been paid for
+    tables           list the tables, and who is playing at each
+    go NAME          go to a table, once you've left your seat
+    open NAME SIZE   open a table and go to it. SIZE is 3 to 26, or leave it out
     check WORD       look a word up
     help, quit
 

@@ -833,6 +833,12 @@ fn tables(connection: Str) -> List<Text> {
   send(connection, "tables\n").lines().map(line => Text(line))
 }
 
+test "help explains tables" with scenarios {
+  with_server(() => {
+    expect send("ann", "help\n").contains(each("  tables  ", "  go NAME  ", "  open NAME SIZE  "))
+  })
+}
+
 test "somebody who comes too late for a game can open a table of their own" with scenarios {
   with_server(() => {
     start_game(["ann", "bob"])
