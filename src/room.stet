@@ -212,7 +212,7 @@ pub fn Room.scene(self) -> Text {
 pub fn Room.summary(self) -> Text {
   if @seats.is_empty() { return "free" }
   verb = if @is_playing() { "playing" } else { "seated" }
-  names = @seats.filter(seat => seat.key is not none).map(seat => seat.name)
+  names = @seats.filter_map(seat => if seat.key is none { none } else { seat.name[..] })
   "{verb} {names.join(", ")}"
 }
 
