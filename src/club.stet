@@ -4,7 +4,7 @@ import shared_state { SharedState, Table, Tx, Visitor }
 import ./command { Name }
 import ./game { Move }
 import ./grid { Side }
-import ./outboxes { Client, Outboxes }
+import ./outboxes { Client, Delivery, Outboxes }
 import ./room { Room }
 import ./seat_key { Guess }
 import ./words { WordList }
@@ -16,7 +16,7 @@ const max_tables_per_address = 40
 pub shared port Shared = SharedState<Club>
 
 pub type Club {
-  pub outboxes: Outboxes = Outboxes.new(),
+  pub readonly outboxes: Outboxes = Outboxes.new(),
   // A change copies only the rooms that it edits, so one game doesn't pay for the others.
   rooms: Table<Name, Room>,
   // The address that opened each table but main, oldest first. It's frozen because every change to
@@ -77,11 +77,23 @@ pub fn Club.connect(edit self, edit tx: Tx) -> Client {
 
 pub fn Club.disconnect(edit self, edit tx: Tx, client: Client) {
   name = copy @places.at(client)
+  edit room = @rooms.at_to_edit(name)
+  room.disconnect(edit @outboxes, edit tx, client)
+  room.see_off(client)
   @places.remove(client)
   @outboxes.close(client)
-  @rooms.at_to_edit(name).disconnect(edit @outboxes, edit tx, client)
   @close_if_deserted(name)
 }
+
+pub fn Club.tell(edit self, edit tx: Tx, client: Client, take text: Text) {
+  @outboxes.tell(edit tx, client, text)
+}
+
+pub fn Club.dismiss(edit self, edit tx: Tx, client: Client, text: Str) {
+  @outboxes.dismiss(edit tx, client, text)
+}
+
+pub fn Club.collect(edit self, client: Client) -> Delivery { @outboxes.collect(client) }
 
 fn Club.has_room_for(self, address: Str) -> Bool {
   @openers.size < max_tables

@@ -232,7 +232,6 @@ pub fn Room.disconnect(edit self, edit outboxes: Outboxes, edit tx: Tx, client: 
     every at, was in old @seats { @seats[at].key == was.key }
   }
 
-  @present.swap_remove(client)
   at = @seat_of(client) else return
   if not @is_playing() { return @vacate(edit outboxes, edit tx, at) }
   @seats[at].client = none

@@ -106,7 +106,7 @@ fn next_line(edit connection: listener.Connection, client: Client) -> List<u8>? 
 
 // Sends what's in the client's outbox. Returns false if the connection has to end.
 fn deliver(edit connection: listener.Connection, client: Client) -> Bool {
-  delivery = shared_state.change(Shared, (club, _) => club.outboxes.collect(client))
+  delivery = shared_state.change(Shared, (club, _) => club.collect(client))
   connection.send(delivery.text)
   connection.mark_idle()
   not delivery.is_last
@@ -139,7 +139,7 @@ fn answer(client: Client, address: Str, line: [u8], list: WordList) {
       grid.Refusal(refusal) => refusal.advice
     }
 
-    shared_state.change(Shared, (club, tx) => club.outboxes.tell(edit tx, client, "No: {advice}\n"))
+    shared_state.change(Shared, (club, tx) => club.tell(edit tx, client, "No: {advice}\n"))
   }
 }
 
@@ -176,19 +176,18 @@ fn obey(
     :leave => club.leave(edit tx, client)
     :start => club.start(edit tx, client)
     :move(move) => club.play(edit tx, list, client, move)
-    :board => club.outboxes.tell(edit tx, client, view.position(club.room_of(client).latest_game()))
-    :owls => club.outboxes.tell(edit tx, client, view.readings(club.room_of(client).latest_game()))
-    :paid =>
-      club.outboxes.tell(edit tx, client, view.all_payments(club.room_of(client).latest_game()))
+    :board => club.tell(edit tx, client, view.position(club.room_of(client).latest_game()))
+    :owls => club.tell(edit tx, client, view.readings(club.room_of(client).latest_game()))
+    :paid => club.tell(edit tx, client, view.all_payments(club.room_of(client).latest_game()))
     :open(name, side) => club.open(edit tx, client, address, name, side)
     :go(name) => club.go(edit tx, client, name)
-    :tables => club.outboxes.tell(edit tx, client, club.listing(client))
+    :tables => club.tell(edit tx, client, club.listing(client))
     :check(word) => {
       verdict = if list.has(word) { "is" } else { "isn't" }
-      club.outboxes.tell(edit tx, client, "{word.upper_ascii()} {verdict} in the word list.\n")
+      club.tell(edit tx, client, "{word.upper_ascii()} {verdict} in the word list.\n")
     }
-    :help => club.outboxes.tell(edit tx, client, command.help)
-    :quit => club.outboxes.dismiss(edit tx, client, "Goodbye.\n")
+    :help => club.tell(edit tx, client, command.help)
+    :quit => club.dismiss(edit tx, client, "Goodbye.\n")
   }
 }
 

@@ -47,7 +47,7 @@ fn transcript(seed: Int) -> List<Text> {
 
     for reader in 0..people.size {
       edit other = people[reader]
-      delivery = shared_state.change(Shared, (club, _) => club.outboxes.collect(other.client))
+      delivery = shared_state.change(Shared, (club, _) => club.collect(other.client))
       if reader == at and delivery.text.cut_text("type: rejoin ") is (before, some(rest)) {
         other.key = rest[..key_size]
         sent.push(before + rest[key_size..])
