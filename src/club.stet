@@ -25,6 +25,53 @@ pub type Club {
   // The table that each connection is at.
   places: Table<Client, Name> = Table(),
 }
+  // Main is always open, and every other table counts against an address.
+  claim not @openers.has(main_name)
+  claim every name: Name {
+    @rooms.has(name) == (name == main_name or @openers.has(name))
+  }
+
+  // A connection is at one table, which is open and knows that it's there.
+  claim every client: Client {
+    if @places.get(client) is some(name) { @rooms.has(name) and Int(client) <= @outboxes.opened }
+  }
+
+  claim every name: Name {
+    if @rooms.get(name) is some(room) {
+      every client: Client { room.present.has(client) == (@places.get(client) == name) }
+    }
+  }
+
+// Says that every table's seats are as they were, but for this client's, unless its game has just
+// ended. One that has closed had nobody else's.
+pub spec fn Club.spares_others(self, before: Club, client: Client) -> Bool {
+  every name: Name {
+    if before.rooms.get(name) is some(was) {
+      if @rooms.get(name) is some(room) {
+        room.spares_others(was, client)
+      } else {
+        not was.seats_others(client)
+      }
+    }
+  }
+}
+
+// Says that no seat, game or clock has changed, though a table with no players may have closed.
+spec fn Club.plays_as(self, before: Club) -> Bool {
+  every name: Name {
+    if before.rooms.get(name) is some(was) {
+      if @rooms.get(name) is some(room) { room.plays_as(was) } else { was.is_free() }
+    }
+  }
+}
+
+spec fn Club.seats_client(self, client: Client) -> Bool {
+  @places.get(client) is some(name) and @rooms.get(name) is some(room) and room.seats_client(client)
+}
+
+spec fn Club.opens_to(self, guess: Guess) -> Bool {
+  any name: Name { @rooms.get(name) is some(room) and room.opens_to(guess) }
+}
 
 pub table Refusal | advice: Str {
   seated          | "leave your seat first."
@@ -46,7 +93,11 @@ pub fn new(side: Side, turn_time: Duration) -> SharedState<Club> {
 }
 
 // Lists the open tables, oldest first.
-pub fn Club.names(self) -> List<Name> { [main_name] + @openers.keys() }
+pub fn Club.names(self) -> List<Name> {
+  claim every name: Name { result.has(name) == @rooms.has(name) }
+
+  [main_name] + @openers.keys()
+}
 
 fn Club.room_named(self, name: Name) -> read Room {
   @rooms.get(name) else panic("the table is open")
@@ -64,7 +115,11 @@ pub fn Club.listing(self, client: Client) -> Text {
   "{text}You're at {@places.at(client)}.\n"
 }
 
-fn Club.is_seated(self, client: Client) -> Bool { @room_of(client).seat_of(client) is not none }
+fn Club.is_seated(self, client: Client) -> Bool {
+  claim result == @seats_client(client)
+
+  @room_of(client).seat_of(client) is not none
+}
 
 pub fn Club.connect(edit self, edit tx: Tx) -> Client {
   client = @outboxes.open()
@@ -76,6 +131,8 @@ pub fn Club.connect(edit self, edit tx: Tx) -> Client {
 }
 
 pub fn Club.disconnect(edit self, edit tx: Tx, client: Client) {
+  claim @spares_others(old self, client)
+
   name = copy @places.at(client)
   edit room = @rooms.at_to_edit(name)
   room.disconnect(edit @outboxes, edit tx, client)
@@ -102,6 +159,8 @@ fn Club.has_room_for(self, address: Str) -> Bool {
 
 // Opens a table and takes the client there. With no `side`, it has the host's, as main does.
 pub fn Club.open(edit self, edit tx: Tx, client: Client, address: Str, name: Name, side: Side?) {
+  claim @plays_as(old self)
+
   if @is_seated(client) { fail Refusal.seated }
   if @rooms.has(name) { fail Refusal.already_open }
   if not @has_room_for(address) { fail Refusal.no_room }
@@ -113,6 +172,12 @@ pub fn Club.open(edit self, edit tx: Tx, client: Client, address: Str, name: Nam
 
 // Going to the table that the client is at just shows it again, so that's allowed from a seat.
 pub fn Club.go(edit self, edit tx: Tx, client: Client, name: Name) {
+  claim succeeds
+    == (old @places.get(client) == name
+      or (not (old self).seats_client(client) and (old @rooms).has(name)))
+  claim if succeeds { @places.get(client) == name } else { identical(self, old self) }
+  claim @plays_as(old self)
+
   from = copy @places.at(client)
   if name != from {
     if @is_seated(client) { fail Refusal.seated }
@@ -131,6 +196,9 @@ pub fn Club.join(edit self, edit tx: Tx, client: Client, name: Name) {
 }
 
 fn Club.table_for(self, guess: Guess) -> Name? {
+  claim (result is not none) == @opens_to(guess)
+  claim if result is some(name) { @rooms.get(name) is some(room) and room.opens_to(guess) }
+
   for name in @names() {
     if @room_named(name).seat_for(guess) is not none { return name }
   }
@@ -140,6 +208,13 @@ fn Club.table_for(self, guess: Guess) -> Name? {
 
 // Takes the client to the key's table first, if that's another one.
 pub fn Club.rejoin(edit self, edit tx: Tx, client: Client, guess: Guess) {
+  claim fails == (old self).seats_client(client)
+
+  // The key to any table's seat always works, and any other ends the connection.
+  claim if succeeds {
+    if (old self).opens_to(guess) { @seats_client(client) } else { @outboxes.is_dismissed(client) }
+  }
+
   if not @is_seated(client) and @table_for(guess) is some(name) and name != @places.at(client) {
     @go(edit tx, client, name)
   }
@@ -161,7 +236,12 @@ pub fn Club.leave(edit self, edit tx: Tx, client: Client) {
 
 // Does nothing if the table has closed since the clock listed it.
 pub fn Club.enforce_deadline(edit self, edit tx: Tx, name: Name, now: MonotonicTime) {
-  claim never panics except [Outboxes.post, shared_state.Table.at, shared_state.Table.put]
+  claim never panics except [
+    Outboxes.post,
+    shared_state.Table.at,
+    shared_state.Table.put,
+    shared_state.Table.remove,
+  ]
 
   edit room = @rooms.get_to_edit(name) else return
   room.enforce_deadline(edit @outboxes, edit tx, now)
@@ -169,6 +249,18 @@ pub fn Club.enforce_deadline(edit self, edit tx: Tx, name: Name, now: MonotonicT
 }
 
 fn Club.close_if_deserted(edit self, name: Name) {
+  proved require @rooms.has(name)
+  claim every other: Name {
+    if other == name
+        and name != main_name
+        and (old @rooms).get(name) is some(was)
+        and was.is_deserted() {
+      not @rooms.has(other)
+    } else {
+      identical(@rooms.get(other), (old @rooms).get(other))
+    }
+  }
+
   if name == main_name or not @room_named(name).is_deserted() { return }
   @rooms.remove(name)
   @openers.edit_value(openers => openers.retain((other, _) => other != name))

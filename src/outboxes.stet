@@ -16,7 +16,7 @@ data Outbox { messages: Queue<Frozen<Text>> = Queue(), bytes: Int = 0, is_last: 
 // If `is_last` is set, the connection ends once the text is sent.
 pub data Delivery { text: Text, is_last: Bool = false }
 
-pub type Outboxes { boxes: Table<Client, Outbox> = Table(), opened: Int = 0 }
+pub type Outboxes { boxes: Table<Client, Outbox> = Table(), pub readonly opened: Int = 0 }
   claim every client: Client { not @boxes.has(client) or Int(client) <= @opened }
   claim every method { @opened >= old @opened }
 

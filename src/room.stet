@@ -38,12 +38,19 @@ pub type Room {
 }
   claim are_separate(@seats)
 
+  // Nobody plays from another table, and a command at this one brings or removes nobody.
+  claim are_among(@seats, @present)
+  claim every method except [admit, see_off] { identical(@present, old @present) }
+
   // There's a deadline just while a game is on, and then the seats are its players'.
   claim if @game is some(game) and game.ending() is none {
     @deadline is not none and seats_match(@seats, game)
   } else {
     @deadline is none and @seats.size < max_players and are_waiting(@seats)
   }
+
+  // All of a table's games are on one size of grid.
+  claim every method { @side == old @side }
 
   // Only a move changes the tiles or the payments, and a game is kept until the next one starts.
   claim every method except [play, publish] { keeps_board(old @game, @game, @side) }
@@ -95,6 +102,12 @@ spec fn are_separate(seats: [Seat]) -> Bool {
     every other in 0..at {
       seats[other].name != seat.name and (seat.client is none or seats[other].client != seat.client)
     }
+  }
+}
+
+spec fn are_among(seats: [Seat], present: Set<Client>) -> Bool {
+  every seat in seats {
+    if seat.client is some(client) { present.has(client) }
   }
 }
 
@@ -155,6 +168,25 @@ pub spec fn Room.spares_others(self, before: Room, client: Client) -> Bool {
     or every seat in before.seats { seat.client == client or @seats.has(seat) }
 }
 
+// Says that the seats, the game and the clock are as they were, whoever has come or gone.
+pub spec fn Room.plays_as(self, before: Room) -> Bool {
+  identical(@seats, before.seats) and identical(@game, before.game) and @deadline == before.deadline
+}
+
+pub spec fn Room.is_free(self) -> Bool { @seats.is_empty() }
+
+pub spec fn Room.seats_client(self, client: Client) -> Bool {
+  any seat in @seats { seat.client == client }
+}
+
+pub spec fn Room.seats_others(self, client: Client) -> Bool {
+  any seat in @seats { seat.client != client }
+}
+
+pub spec fn Room.opens_to(self, guess: Guess) -> Bool {
+  any seat in @seats { seat.opens_to(guess) }
+}
+
 pub table Refusal | advice: Str {
   already_seated  | "you already have a seat."
   name_taken      | "that name is taken."
@@ -171,6 +203,9 @@ pub fn Room.seat_of(self, client: Client) -> Size? {
 }
 
 pub fn Room.seat_for(self, guess: Guess) -> Size? {
+  claim (result is not none) == @opens_to(guess)
+  claim if result is some(at) { at < @seats.size and @seats[at].opens_to(guess) }
+
   @seats.find_where(seat => seat.key is some(key) and key.fits(guess))
 }
 
@@ -187,13 +222,18 @@ fn Room.game_in_play(self) -> read Game? {
   if @game is some(game) and game.ending() is none { game } else { none }
 }
 
-fn Room.is_playing(self) -> Bool {
+pub fn Room.is_playing(self) -> Bool {
   claim result == (turn_of(@game) is not none)
 
   @game_in_play() is not none
 }
 
-pub fn Room.is_deserted(self) -> Bool { @present.is_empty() and not @is_playing() }
+pub fn Room.is_deserted(self) -> Bool {
+  claim result == (@present.is_empty() and turn_of(@game) is none)
+  claim if result { @is_free() }
+
+  @present.is_empty() and not @is_playing()
+}
 
 fn Room.seating(self) -> Text {
   match @seats {
@@ -220,9 +260,18 @@ fn Room.announce(self, edit outboxes: Outboxes, edit tx: Tx, take text: Text) {
   outboxes.tell_all(edit tx, @present, text)
 }
 
-pub fn Room.admit(edit self, client: Client) { @present.add(client) }
+pub fn Room.admit(edit self, client: Client) {
+  claim @plays_as(old self)
 
-pub fn Room.see_off(edit self, client: Client) { @present.swap_remove(client) }
+  @present.add(client)
+}
+
+pub fn Room.see_off(edit self, client: Client) {
+  proved require not @seats_client(client)
+  claim @plays_as(old self)
+
+  @present.swap_remove(client)
+}
 
 // During a game, the seat is kept for its player, whose clock goes on running.
 pub fn Room.disconnect(edit self, edit outboxes: Outboxes, edit tx: Tx, client: Client) {
@@ -239,6 +288,7 @@ pub fn Room.disconnect(edit self, edit outboxes: Outboxes, edit tx: Tx, client: 
 }
 
 pub fn Room.join(edit self, edit outboxes: Outboxes, edit tx: Tx, client: Client, name: Name) {
+  proved require @present.has(client)
   claim succeeds
     == (not (old self).is_playing()
       and every seat in old @seats { seat.client != client and seat.name != name })
@@ -274,6 +324,7 @@ pub fn Room.join(edit self, edit outboxes: Outboxes, edit tx: Tx, client: Client
 // The seat's old connection may still seem to be open, so this takes over from it. A wrong key ends
 // the connection.
 pub fn Room.rejoin(edit self, edit outboxes: Outboxes, edit tx: Tx, client: Client, guess: Guess) {
+  proved require @present.has(client)
   claim fails == any seat in old @seats { seat.client == client }
 
   // A seat changes hands only for its own key, and then only its connection changes.
@@ -323,6 +374,7 @@ fn Room.begin(edit self, edit outboxes: Outboxes, edit tx: Tx, take seats: List<
   proved require not @is_playing()
   proved require min_players <= seats.size <= max_players
     and are_separate(seats)
+    and are_among(seats, @present)
     and are_waiting(seats)
   claim @is_playing() and @seats == seats
 
@@ -483,7 +535,7 @@ fn Room.publish(
   take seats: List<Seat>,
   news: Str,
 ) {
-  proved require are_separate(seats) and seats_match(seats, game)
+  proved require are_separate(seats) and are_among(seats, @present) and seats_match(seats, game)
   claim @game is some(kept) and identical(kept, game)
   claim if game.ending() is none { @seats == seats } else { @seats.is_empty() }
   claim is_shown(game)
@@ -491,9 +543,9 @@ fn Room.publish(
   is_new_turn = @game_in_play()?.turn != game.turn
   @announce(edit outboxes, edit tx, "{news}{view.position(game)}")
   if game.ending() is not none {
+    @announce(edit outboxes, edit tx, "Type join and a name to play again.\n")
     @seats.clear()
     @deadline = none
-    @announce(edit outboxes, edit tx, "Type join and a name to play again.\n")
   } else {
     @seats = seats
     if is_new_turn { @deadline = Clock.monotonic() + @turn_time }

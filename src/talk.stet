@@ -151,14 +151,18 @@ fn obey(
   request: Command,
   list: WordList,
 ) {
-  claim never panics except [Outboxes.post, shared_state.Table.at, shared_state.Table.put]
+  claim never panics except [
+    Outboxes.post,
+    shared_state.Table.at,
+    shared_state.Table.put,
+    shared_state.Table.remove,
+  ]
 
   // Once a connection has been told goodbye, nothing that it has sent changes anything.
   claim if (old club).outboxes.is_dismissed(client) { identical(club, old club) }
 
   // Without a key, nothing that a client types can take a seat from somebody else.
-  claim request is :rejoin(_)
-    or club.room_of(client).spares_others((old club).room_of(client), client)
+  claim request is :rejoin(_) or club.spares_others(old club, client)
 
   // The game is only ever changed in this client's name, and as it asked.
   claim before Room.play(_, _, _, _, player, move) { player == client and request == :move(move) }
