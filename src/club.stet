@@ -31,6 +31,10 @@ pub type Club {
     @rooms.has(name) == (name == main_name or @openers.has(name))
   }
 
+  // Neither limit on tables is ever passed.
+  claim @openers.size <= 100
+  claim every address: Text { @openers.count((_, opener) => opener == address) <= 40 }
+
   // A connection is at one table, which is open and knows that it's there.
   claim every client: Client {
     if @places.get(client) is some(name) { @rooms.has(name) and Int(client) <= @outboxes.opened }
@@ -41,6 +45,39 @@ pub type Club {
       every client: Client { room.present.has(client) == (@places.get(client) == name) }
     }
   }
+
+  // A table never closes while a game is on there. The clock, which may end one, has its own claim.
+  claim every method except [enforce_deadline] {
+    every name: Name { not (old self).is_playing(name) or @rooms.has(name) }
+  }
+
+  // A table is closed by the very change that leaves it with nobody and no game.
+  claim every method {
+    every name: Name { not @is_left_open(name) or (old self).is_left_open(name) }
+  }
+
+  // While a table is open it keeps its size and its opener, and its game is never wound back.
+  claim every method {
+    every name: Name {
+      if (old @rooms).get(name) is some(was) and @rooms.get(name) is some(room) {
+        room.side == was.side
+          and room.turn_time == was.turn_time
+          and room.goes_on_from(was)
+          and @openers.get(name) == (old @openers).get(name)
+      }
+    }
+  }
+
+spec fn Club.is_playing(self, name: Name) -> Bool {
+  @rooms.get(name) is some(room) and room.is_playing()
+}
+
+spec fn Club.is_left_open(self, name: Name) -> Bool {
+  name != main_name
+    and @rooms.get(name) is some(room)
+    and room.present.is_empty()
+    and not room.is_playing()
+}
 
 // Says that every table's seats are as they were, but for this client's, unless its game has just
 // ended. One that has closed had nobody else's.
@@ -159,6 +196,23 @@ fn Club.has_room_for(self, address: Str) -> Bool {
 
 // Opens a table and takes the client there. With no `side`, it has the host's, as main does.
 pub fn Club.open(edit self, edit tx: Tx, client: Client, address: Str, name: Name, side: Side?) {
+  claim succeeds
+    == (not (old self).seats_client(client)
+      and not (old @rooms).has(name)
+      and (old @openers).size < 100
+      and (old @openers).count((_, opener) => opener == address) < 40)
+  claim if succeeds {
+    @places.get(client) == name
+      and @openers.get(name) == address
+      and @rooms.get(name) is some(room)
+      and @rooms.get(main_name) is some(main)
+      and room.is_new()
+      and room.side == (side else main.side)
+      and room.turn_time == main.turn_time
+  } else {
+    identical(self, old self)
+  }
+
   claim @plays_as(old self)
 
   if @is_seated(client) { fail Refusal.seated }
@@ -242,6 +296,15 @@ pub fn Club.enforce_deadline(edit self, edit tx: Tx, name: Name, now: MonotonicT
     shared_state.Table.put,
     shared_state.Table.remove,
   ]
+
+  // The clock closes a table only if it has just announced the end of the game there.
+  claim if (old self).is_playing(name) and not @rooms.has(name) {
+    any Room.publish(game: game) returned _ { game.ending() is not none }
+  }
+
+  claim every other: Name {
+    other == name or identical(@rooms.get(other), (old @rooms).get(other))
+  }
 
   edit room = @rooms.get_to_edit(name) else return
   room.enforce_deadline(edit @outboxes, edit tx, now)

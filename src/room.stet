@@ -61,11 +61,7 @@ pub type Room {
   }
 
   // A game that's on is never replaced or wound back, so it can't go on for good.
-  claim every method except [publish] {
-    if old @game is some(was) and was.ending() is none {
-      @game is some(game) and (identical(game, was) or game.steps_left() < was.steps_left())
-    }
-  }
+  claim every method except [publish] { @goes_on_from(old self) }
 
   // A new turn gets the whole of its time.
   claim every method {
@@ -168,12 +164,20 @@ pub spec fn Room.spares_others(self, before: Room, client: Client) -> Bool {
     or every seat in before.seats { seat.client == client or @seats.has(seat) }
 }
 
+pub spec fn Room.goes_on_from(self, before: Room) -> Bool {
+  if before.game is some(was) and was.ending() is none {
+    @game is some(game) and (identical(game, was) or game.steps_left() < was.steps_left())
+  }
+}
+
 // Says that the seats, the game and the clock are as they were, whoever has come or gone.
 pub spec fn Room.plays_as(self, before: Room) -> Bool {
   identical(@seats, before.seats) and identical(@game, before.game) and @deadline == before.deadline
 }
 
 pub spec fn Room.is_free(self) -> Bool { @seats.is_empty() }
+
+pub spec fn Room.is_new(self) -> Bool { @seats.is_empty() and @game is none }
 
 pub spec fn Room.seats_client(self, client: Client) -> Bool {
   any seat in @seats { seat.client == client }
