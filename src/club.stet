@@ -102,6 +102,33 @@ spec fn Club.plays_as(self, before: Club) -> Bool {
   }
 }
 
+// Says that every table that this client wasn't at is still open, with the same seats, game and
+// clock, unless `key` fits a seat there.
+pub spec fn Club.spares_tables(self, before: Club, client: Client, key: Guess?) -> Bool {
+  every name: Name {
+    if before.rooms.get(name) is some(was) and not was.present.has(client) {
+      (key is some(guess) and was.opens_to(guess))
+        or (@rooms.get(name) is some(room) and room.plays_as(was))
+    }
+  }
+}
+
+// Says that nothing was sent to anybody who isn't at this client's table.
+pub spec fn Club.tells_only_table_of(self, before: Club, client: Client) -> Bool {
+  @places.get(client) is some(name)
+    and @rooms.get(name) is some(room)
+    and @outboxes.differ_only_among(before.outboxes, room.present)
+}
+
+// Says that everybody else is at the table that they were at.
+pub spec fn Club.moves_only(self, before: Club, client: Client) -> Bool {
+  every other: Client {
+    other == client or @places.get(other) == before.places.get(other)
+  }
+}
+
+pub spec fn Club.is_connected(self, client: Client) -> Bool { @places.has(client) }
+
 spec fn Club.seats_client(self, client: Client) -> Bool {
   @places.get(client) is some(name) and @rooms.get(name) is some(room) and room.seats_client(client)
 }
@@ -159,6 +186,9 @@ fn Club.is_seated(self, client: Client) -> Bool {
 }
 
 pub fn Club.connect(edit self, edit tx: Tx) -> Client {
+  claim @places.get(result) == main_name and @moves_only(old self, result)
+  claim @plays_as(old self) and @outboxes.differ_only_for(old @outboxes, result)
+
   client = @outboxes.open()
   @places.put(client, main_name)
   @rooms.at_to_edit(main_name).admit(client)
@@ -168,7 +198,11 @@ pub fn Club.connect(edit self, edit tx: Tx) -> Client {
 }
 
 pub fn Club.disconnect(edit self, edit tx: Tx, client: Client) {
-  claim @spares_others(old self, client)
+  claim @spares_others(old self, client) and @spares_tables(old self, client, none)
+  claim not @places.has(client) and @moves_only(old self, client)
+  claim (old @places).get(client) is some(place)
+    and (old @rooms).get(place) is some(was)
+    and @outboxes.differ_only_among(old @outboxes, was.present)
 
   name = copy @places.at(client)
   edit room = @rooms.at_to_edit(name)
@@ -213,7 +247,8 @@ pub fn Club.open(edit self, edit tx: Tx, client: Client, address: Str, name: Nam
     identical(self, old self)
   }
 
-  claim @plays_as(old self)
+  claim @plays_as(old self) and @spares_tables(old self, client, none)
+  claim @moves_only(old self, client) and @outboxes.differ_only_for(old @outboxes, client)
 
   if @is_seated(client) { fail Refusal.seated }
   if @rooms.has(name) { fail Refusal.already_open }
@@ -230,7 +265,8 @@ pub fn Club.go(edit self, edit tx: Tx, client: Client, name: Name) {
     == (old @places.get(client) == name
       or (not (old self).seats_client(client) and (old @rooms).has(name)))
   claim if succeeds { @places.get(client) == name } else { identical(self, old self) }
-  claim @plays_as(old self)
+  claim @plays_as(old self) and @spares_tables(old self, client, none)
+  claim @moves_only(old self, client) and @outboxes.differ_only_for(old @outboxes, client)
 
   from = copy @places.at(client)
   if name != from {
@@ -263,6 +299,8 @@ fn Club.table_for(self, guess: Guess) -> Name? {
 // Takes the client to the key's table first, if that's another one.
 pub fn Club.rejoin(edit self, edit tx: Tx, client: Client, guess: Guess) {
   claim fails == (old self).seats_client(client)
+  claim @spares_tables(old self, client, guess) and @moves_only(old self, client)
+  claim @tells_only_table_of(old self, client)
 
   // The key to any table's seat always works, and any other ends the connection.
   claim if succeeds {
@@ -271,6 +309,7 @@ pub fn Club.rejoin(edit self, edit tx: Tx, client: Client, guess: Guess) {
 
   if not @is_seated(client) and @table_for(guess) is some(name) and name != @places.at(client) {
     @go(edit tx, client, name)
+    prove not @seats_client(client)
   }
 
   @rooms.at_to_edit(@places.at(client)).rejoin(edit @outboxes, edit tx, client, guess)
@@ -297,6 +336,8 @@ pub fn Club.enforce_deadline(edit self, edit tx: Tx, name: Name, now: MonotonicT
     shared_state.Table.remove,
   ]
 
+  claim if (old @rooms).has(name) { Room.enforce_deadline(now: now) called }
+
   // The clock closes a table only if it has just announced the end of the game there.
   claim if (old self).is_playing(name) and not @rooms.has(name) {
     any Room.publish(game: game) returned _ { game.ending() is not none }
@@ -304,6 +345,14 @@ pub fn Club.enforce_deadline(edit self, edit tx: Tx, name: Name, now: MonotonicT
 
   claim every other: Name {
     other == name or identical(@rooms.get(other), (old @rooms).get(other))
+  }
+
+  // Only those who are at the table hear of it.
+  claim identical(@places, old @places)
+  claim if (old @rooms).get(name) is some(was) {
+    @outboxes.differ_only_among(old @outboxes, was.present)
+  } else {
+    identical(self, old self)
   }
 
   edit room = @rooms.get_to_edit(name) else return

@@ -32,6 +32,12 @@ pub spec fn Outboxes.differ_only_for(self, before: Outboxes, client: Client) -> 
   }
 }
 
+pub spec fn Outboxes.differ_only_among(self, before: Outboxes, clients: Set<Client>) -> Bool {
+  every other: Client {
+    clients.has(other) or identical(@boxes.get(other), before.boxes.get(other))
+  }
+}
+
 pub fn Outboxes.new() -> Outboxes { Outboxes {} }
 
 pub fn Outboxes.visit(edit self, edit visitor: Visitor) {
@@ -93,13 +99,15 @@ pub fn Outboxes.tell(edit self, edit tx: Tx, client: Client, take text: Text) {
 }
 
 pub fn Outboxes.tell_all(edit self, edit tx: Tx, clients: Set<Client>, take text: Text) {
+  claim @differ_only_among(old self, clients)
+
   message = Frozen.of(text)
   for client in clients { @post(edit tx, client, message) }
 }
 
 // Sends this, and then ends the connection.
 pub fn Outboxes.dismiss(edit self, edit tx: Tx, client: Client, text: Str) {
-  claim @is_dismissed(client)
+  claim @is_dismissed(client) and @differ_only_for(old self, client)
 
   @tell(edit tx, client, text)
   @boxes.at_to_edit(client).is_last = true

@@ -260,7 +260,11 @@ pub fn Room.summary(self) -> Text {
   "{verb} {names.join(", ")}"
 }
 
-fn Room.announce(self, edit outboxes: Outboxes, edit tx: Tx, take text: Text) {
+fn Room.announce(self, edit outboxes: Outboxes, edit tx: Tx, text: Str) {
+  claim any Outboxes.tell_all(_, _, clients, told) returned _ {
+    identical(clients, @present) and told == text
+  }
+
   outboxes.tell_all(edit tx, @present, text)
 }
 
@@ -279,6 +283,7 @@ pub fn Room.see_off(edit self, client: Client) {
 
 // During a game, the seat is kept for its player, whose clock goes on running.
 pub fn Room.disconnect(edit self, edit outboxes: Outboxes, edit tx: Tx, client: Client) {
+  claim outboxes.differ_only_among(old outboxes, @present)
   claim @spares_others(old self, client)
   claim every seat in @seats { seat.client != client }
   claim if (old self).is_playing() {
@@ -293,6 +298,7 @@ pub fn Room.disconnect(edit self, edit outboxes: Outboxes, edit tx: Tx, client: 
 
 pub fn Room.join(edit self, edit outboxes: Outboxes, edit tx: Tx, client: Client, name: Name) {
   proved require @present.has(client)
+  claim outboxes.differ_only_among(old outboxes, @present)
   claim succeeds
     == (not (old self).is_playing()
       and every seat in old @seats { seat.client != client and seat.name != name })
@@ -329,6 +335,7 @@ pub fn Room.join(edit self, edit outboxes: Outboxes, edit tx: Tx, client: Client
 // the connection.
 pub fn Room.rejoin(edit self, edit outboxes: Outboxes, edit tx: Tx, client: Client, guess: Guess) {
   proved require @present.has(client)
+  claim outboxes.differ_only_among(old outboxes, @present)
   claim fails == any seat in old @seats { seat.client == client }
 
   // A seat changes hands only for its own key, and then only its connection changes.
@@ -362,6 +369,7 @@ pub fn Room.rejoin(edit self, edit outboxes: Outboxes, edit tx: Tx, client: Clie
 }
 
 pub fn Room.start(edit self, edit outboxes: Outboxes, edit tx: Tx, client: Client) {
+  claim outboxes.differ_only_among(old outboxes, @present)
   claim succeeds
     == (not (old self).is_playing()
       and (old @seats).size >= min_players
@@ -380,6 +388,7 @@ fn Room.begin(edit self, edit outboxes: Outboxes, edit tx: Tx, take seats: List<
     and are_separate(seats)
     and are_among(seats, @present)
     and are_waiting(seats)
+  claim outboxes.differ_only_among(old outboxes, @present)
   claim @is_playing() and @seats == seats
 
   game = Game.new(@side, seats.map(seat => Text(seat.name)))
@@ -394,6 +403,8 @@ pub fn Room.play(
   client: Client,
   move: Move,
 ) {
+  claim outboxes.differ_only_among(old outboxes, @present)
+
   // Only the connection that holds the seat whose turn it is can move.
   claim if succeeds {
     (old self).game_in_play() is some(before) and (old @seats)[before.turn].client == client
@@ -438,6 +449,8 @@ fn after_move(game: Game, list: WordList, move: Move) -> Game {
 
 // A turn that has run out counts as a pass. A player who misses two in a row is out.
 pub fn Room.enforce_deadline(edit self, edit outboxes: Outboxes, edit tx: Tx, now: MonotonicTime) {
+  claim outboxes.differ_only_among(old outboxes, @present)
+
   // A panic here would come back every second, and the game would stand still.
   claim never panics except [Outboxes.post, shared_state.Table.at, shared_state.Table.put]
 
@@ -486,6 +499,7 @@ pub fn Room.enforce_deadline(edit self, edit outboxes: Outboxes, edit tx: Tx, no
 }
 
 pub fn Room.leave(edit self, edit outboxes: Outboxes, edit tx: Tx, client: Client) {
+  claim outboxes.differ_only_among(old outboxes, @present)
   claim succeeds == any seat in old @seats { seat.client == client }
   claim @spares_others(old self, client)
   claim every seat in @seats { seat.client != client }
@@ -500,6 +514,7 @@ pub fn Room.leave(edit self, edit outboxes: Outboxes, edit tx: Tx, client: Clien
 
 fn Room.vacate(edit self, edit outboxes: Outboxes, edit tx: Tx, at: Size) {
   proved require at < @seats.size
+  claim outboxes.differ_only_among(old outboxes, @present)
   claim if not (old self).is_playing() { @seats == (old @seats).without(at) }
   claim if @is_playing() {
     @seats.size == (old @seats).size
@@ -516,6 +531,7 @@ fn Room.vacate(edit self, edit outboxes: Outboxes, edit tx: Tx, at: Size) {
 
 fn Room.retire(edit self, edit outboxes: Outboxes, edit tx: Tx, at: Size, news: Str) {
   proved require @is_playing() and at < @seats.size
+  claim outboxes.differ_only_among(old outboxes, @present)
 
   var game = copy (@game_in_play() else panic("a game is on")), seats = copy @seats
   game.retire(at)
@@ -540,6 +556,7 @@ fn Room.publish(
   news: Str,
 ) {
   proved require are_separate(seats) and are_among(seats, @present) and seats_match(seats, game)
+  claim outboxes.differ_only_among(old outboxes, @present)
   claim @game is some(kept) and identical(kept, game)
   claim if game.ending() is none { @seats == seats } else { @seats.is_empty() }
   claim is_shown(game)

@@ -164,6 +164,13 @@ fn obey(
   // Without a key, nothing that a client types can take a seat from somebody else.
   claim request is :rejoin(_) or club.spares_others(old club, client)
 
+  // Nor can it change another table, or move anybody else.
+  claim club.spares_tables(old club, client, if request is :rejoin(guess) { guess } else { none })
+  claim club.moves_only(old club, client)
+
+  // Nobody at another table hears of it.
+  claim if (old club).is_connected(client) { club.tells_only_table_of(old club, client) }
+
   // The game is only ever changed in this client's name, and as it asked.
   claim before Room.play(_, _, _, _, player, move) { player == client and request == :move(move) }
   claim before Room.leave(_, _, _, player) { player == client and request is :leave }
