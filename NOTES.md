@@ -60,16 +60,16 @@ Those about a game hold at each table.
 - Before a game, `quit` or a lost connection frees the seat. During one, the seat is kept and its
   clock runs. `rejoin`, with the key that `join` sent, takes it back and ends its old connection.
   A key is no use once its player is out or its game has ended.
-- `rejoin` works from any table, but not for a connection that has a seat at one. If the seat is at
+- `rejoin` is refused from a connection that has a seat, even at another table. If it takes you to
   another table, it first shows what `go` would.
 - Nobody else is told when somebody comes to a table or goes. News from before a `go` still arrives,
   ahead of its answer.
 - A badly formed `open` or `go` gets advice. After that, the first refusal that applies is given:
   you have a seat, the table is missing or already open, or there's no room for another.
-- A table other than `main` closes as soon as nobody is at it and no game is on, and nothing of it is
-  kept. A game whose players have all dropped stays open, with its clock running, until it ends.
-- There may be 100 tables besides `main`, and 40 of those from one address. A table counts against
-  the address that opened it until it closes, and the one that you'd be leaving still counts.
+- `tables` names the players who are still in, connected or not, in the order of their seats.
+- When a table closes, its name is free and nothing of it is kept, not even its last board.
+- A table counts against the address that opened it until it closes, even if its opener has gone.
+  For both limits on tables, the one that you'd be leaving still counts.
 - A game mustn't get noticeably slower because others are on.
 - A refused command gets a line that begins with "No:". A wrong key, or a line of over 256 bytes,
   ends the connection.

@@ -75,7 +75,7 @@ besides `main`, and 40 of those may have been opened from one address.
 
 ### Proved
 
-These hold for every grid, word list and series of commands.
+These hold at every table, for every grid, word list and series of commands.
 
 Words:
 
@@ -91,7 +91,7 @@ Turns and results:
   whose turn it is, and it fits the grid. It changes only the square that it names, never covers a
   tile or changes an owl's owner, and passes the turn to the next player who's still in. A refused
   move changes nothing.
-- The room keeps the game that the move produced, and that's the one it announces. Connecting,
+- The table keeps the game that the move produced, and that's the one it announces. Connecting,
   joining, leaving, rejoining and the clock never change a game's tiles or payments.
 - If a player leaves on their turn, it goes to the next who's still in. Otherwise it stays put.
 - A move that places no tile and pays no word adds one idle turn to its own player, and so does a
@@ -105,12 +105,14 @@ Turns and results:
 
 Seats:
 
-- Between games, any connection without a seat can take one under a free name, and any seated
-  player can start once there are two. No name or connection ever has two seats.
+- Between games, any connection without a seat can take one under a name that's free at its table,
+  and any seated player can start once there are two. No name has two seats at one table, and no
+  connection has two anywhere.
 - During a game, the seats match the players, in order. One who is out has no seat to come back to.
 - A seat passes to another connection only for its key, and that key always works from a connection
-  with no seat. Nothing else that a client types, and nor its dropping out, changes somebody else's
-  seat, unless it ends the game. That a flood can't get a player cut off is only tested.
+  with no seat, at any table. Nothing else that a client types, and nor its dropping out, changes
+  somebody else's seat, unless it ends the game. That a flood can't get a player cut off is only
+  tested.
 - A wrong key gets a goodbye, and so does a connection whose seat is taken over. Nothing that a
   connection has sent is carried out while its goodbye is waiting to go.
 - A key is made of 16 random bytes, and handing it out changes no outbox but its player's.
@@ -128,9 +130,28 @@ The clock:
   how many moves, missed turns and leavers it can have. The limit that's proved is far too large to
   say how long a game takes.
 
-While memory lasts, neither the clock nor a command panics, except perhaps as it adds to an outbox
-that's missing or whose count overflows. The proof leaves out parsing, connecting, disconnecting and
-sending replies.
+Tables:
+
+- A connection begins at `main`, and is at one open table at a time. Nobody else's command moves it,
+  and its seat, if it has one, is at that table.
+- Without a key to a seat there, nothing that a client types changes the seats, game or clock of
+  another table. Nor does its dropping out, or another table's clock.
+- A command sends nothing to anybody but those at the table where its connection ends up. A lost
+  connection or a clock sends nothing beyond its own table. Nobody else is told of an `open` or a
+  `go`, and neither changes any seat, game or clock.
+- `go` works just when you're at that table already, or it's open and you have no seat. `open` works
+  just when you have no seat, the name is free and both limits leave room. A refused one changes
+  nothing.
+- A new table has no seats or game, the size that was asked for or else `main`'s, and `main`'s turn
+  time. It keeps its size and turn time while it's open.
+- `main` never closes, and no other table does while somebody is at it or a game is on. Otherwise
+  it closes at once.
+- There are never more than 100 tables besides `main`, or 40 from one address. Telling addresses
+  apart is only tested.
+
+While memory lasts, neither the clock nor a command panics, except perhaps over a connection or an
+outbox that's missing, or a count of bytes or rows that goes out of range. The proof leaves out
+parsing, connecting, disconnecting and sending replies.
 
 ### Checked by the compiler
 
@@ -140,18 +161,20 @@ doesn't cover the line that hands a key out, or the one that a player types to u
 ### Only tested
 
 - Reading the word list and looking a word up in it, reading commands, and the text that players
-  see, including the drawing of the board, the warning of the last round and the list of payments.
-- That each command reaches the room, that the clock looks every second, and that replies and
-  announcements reach their clients, in order.
+  see, including the drawing of the board, the warning of the last round, the lists of payments and
+  tables, and which refusal is given.
+- That each command reaches its table, that the clock looks at each table every second, and that
+  replies and announcements reach their clients, in order.
 - That no key reaches the log, and that no reply depends on one: random sessions are run twice with
   different keys, and compared. How long a reply takes isn't checked.
 - That seats keep their order when somebody leaves before a game, and that a goodbye closes its
   connection.
-- That the clock tries again a second after a panic, which undoes its change.
+- That the clock tries again a second after a panic, which undoes its change, and that a panic at
+  one table doesn't stop the clock at another.
 - Slow and flooding clients, and races between players and with the clock.
 - That no number of connections or joins from one address keeps out a player at another, that the
   server takes 1,000 connections, and that nobody who has typed is dropped to make room.
 
 Random games, with passes, idle turns and leavers, are compared with a plain model of the spec. One
 script plays the largest game on the built server, with a million words, and another floods it from
-a second address.
+a second address. A third plays at 100 tables at once, where each move has to take under a second.

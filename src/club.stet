@@ -159,6 +159,7 @@ pub fn new(side: Side, turn_time: Duration) -> SharedState<Club> {
 // Lists the open tables, oldest first.
 pub fn Club.names(self) -> List<Name> {
   claim every name: Name { result.has(name) == @rooms.has(name) }
+  claim never panics  // The clock calls this where a panic would end the server.
 
   [main_name] + @openers.keys()
 }
