@@ -2,8 +2,8 @@
 
 ## Open question
 - Should a seated player be able to `go` to the table that they're already at? The ticket says that
-  this "just shows it again", and also that `No: leave your seat first.` comes before other refusals.
-  For now it's shown again, since they aren't leaving.
+  this "just shows it again", and also that `No: leave your seat first.` comes before other
+  refusals. For now it's shown again, since they aren't leaving.
 
 ## Rules that must always hold
 Those about a game hold at each table.
@@ -62,8 +62,8 @@ Those about a game hold at each table.
   A key is no use once its player is out or its game has ended.
 - `rejoin` is refused from a connection that has a seat, even at another table. If it takes you to
   another table, it first shows what `go` would.
-- Nobody else is told when somebody comes to a table or goes. News from before a `go` still arrives,
-  ahead of its answer.
+- Nobody else is told when somebody comes to a table or goes. News from before a `go` still
+  arrives, ahead of its answer.
 - A badly formed `open` or `go` gets advice. After that, the first refusal that applies is given:
   you have a seat, the table is missing or already open, or there's no room for another.
 - `tables` names the players who are still in, connected or not, in the order of their seats.
