@@ -1,10 +1,5 @@
 # Notes
 
-## Open question
-- Should a seated player be able to `go` to the table that they're already at? The ticket says that
-  this "just shows it again", and also that `No: leave your seat first.` comes before other
-  refusals. For now it's shown again, since they aren't leaving.
-
 ## Rules that must always hold
 Those about a game hold at each table.
 
@@ -26,6 +21,9 @@ Those about a game hold at each table.
 13. Without a seat's key, nothing typed at one table changes the seats, game or clock of another.
 14. Nobody is sent the announcements of a table that they aren't at.
 15. A table never closes while somebody is at it or a game is on there.
+16. A remark is always a single line, under its real speaker's name or "A watcher", so it can't pass
+    for a line of the server's.
+17. A remark is sent only to those at the speaker's table.
 
 ## Other rules
 - There's no bag of tiles. A player may place any letter, or an owl, on any empty square.
@@ -62,6 +60,7 @@ Those about a game hold at each table.
   A key is no use once its player is out or its game has ended.
 - `rejoin` is refused from a connection that has a seat, even at another table. If it takes you to
   another table, it first shows what `go` would.
+- A seated player may `go` to their own table, which shows it again.
 - Nobody else is told when somebody comes to a table or goes. News from before a `go` still
   arrives, ahead of its answer.
 - A badly formed `open` or `go` gets advice. After that, the first refusal that applies is given:
@@ -70,6 +69,9 @@ Those about a game hold at each table.
 - When a table closes, its name is free and nothing of it is kept, not even its last board.
 - A table counts against the address that opened it until it closes, even if its opener has gone.
   For both limits on tables, the one that you'd be leaving still counts.
+- The white space that's cut from a remark's ends is spaces, tabs, carriage returns and form feeds.
+  A remark that's empty, too long or not plain ASCII is refused, and only its speaker is told.
+- A player who is out, or whose game has ended, has no seat, and so talks as "A watcher".
 - A game mustn't get noticeably slower because others are on.
 - A refused command gets a line that begins with "No:". A wrong key, or a line of over 256 bytes,
   ends the connection.
