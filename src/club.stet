@@ -1,7 +1,7 @@
 // The state that all connections share: the tables, who is at which, and the outboxes. A change
 // runs on a draft, so one that's refused or panics leaves no trace.
 import shared_state { SharedState, Table, Tx, Visitor }
-import ./command { Name }
+import ./command { Name, Remark }
 import ./game { Move }
 import ./grid { Side }
 import ./outboxes { Client, Delivery, Outboxes }
@@ -326,6 +326,10 @@ pub fn Club.play(edit self, edit tx: Tx, list: WordList, client: Client, move: M
 
 pub fn Club.leave(edit self, edit tx: Tx, client: Client) {
   @rooms.at_to_edit(@places.at(client)).leave(edit @outboxes, edit tx, client)
+}
+
+pub fn Club.say(edit self, edit tx: Tx, client: Client, remark: Remark) {
+  @rooms.at(@places.at(client)).say(edit @outboxes, edit tx, client, remark)
 }
 
 // Does nothing if the table has closed since the clock listed it.

@@ -5,9 +5,14 @@ import ./seat_key { Guess }
 import ./words { Letter }
 
 const max_name_size = 16
+const max_remark_size = 200
 
 // Everyone is shown a name, so it mustn't be able to pass for a message or hold a control code.
 pub type Name = Text where 1 <= it.size <= max_name_size and words.is_spellable(it)
+
+// With a control code, a remark could start a new line, or wipe out its speaker's name.
+pub type Remark = Text
+  where 1 <= it.size <= max_remark_size and it.bytes.all(byte => byte is ' '..='~')
 
 pub type Command =
   | join(Name)
@@ -21,6 +26,7 @@ pub type Command =
   | open(Name, Side?)
   | go(Name)
   | tables
+  | say(Remark)
   | check(Text)
   | help
   | quit
@@ -83,6 +89,7 @@ pub fn parse(line: [u8]) -> Command fails Mistake {
     ["open", name, size] => :open(parse_name(name), parse_side(size))
     ["go", name] => :go(parse_name(name))
     ["tables"] => :tables
+    ["say", _, ..] => :say(parse_remark(line.trim()["say".size..].trim()))
     ["check", word] if words.is_spellable(word) => :check(word)
     ["help"] => :help
     ["quit"] => :quit
@@ -99,6 +106,7 @@ table usage(verb: Str) -> Str {
   "rejoin" => "give the key that you were sent when you joined."
   "open"   => "give a name, and a size if you like, as in: open den 5"
   "go"     => "give one table's name, as in: go main"
+  "say"    => "give something to say, as in: say good game"
   "check"  => "give one word, in the letters A to Z."
   else     => "that isn't a command. Type help to see them."
 }
@@ -130,4 +138,9 @@ fn parse_name(text: Str) -> Name {
 fn parse_side(text: Str) -> Side {
   if text.parse_digits(10) is some(number) and Side.of(number) is some(side) { return side }
   fail Mistake { advice: "a grid's size is a number from 3 to {max_side}." }
+}
+
+fn parse_remark(typed: [u8]) -> Remark {
+  Remark.of(typed.utf8_lossy())
+    else fail Mistake { advice: "a remark is up to {max_remark_size} characters of plain ASCII." }
 }

@@ -45,6 +45,22 @@ test "a bad size or name for a table is refused" {
   }
 }
 
+test "a remark is kept as it was typed, but for the white space at its ends" {
+  remark = each("Me,  in 5 Minutes!", "say", "~", "x".repeat(200))
+  blank = each(" ", "\t", "  \r\u{c} ")
+  expect parse("{each("say", "SAY", " \tSay")}{blank}{remark}{each("", blank)}") == :say(remark)
+}
+
+test "a remark may hold any printable ASCII, and no other byte" {
+  byte = u8(each(0..=255))
+  line = concat(["say a", [byte], "b"])
+  if 32 <= byte <= 126 {
+    expect parse(line) == :say("a{Char(byte)}b")
+  } else {
+    expect parse(line) fails Mistake { advice: "a remark is up to 200 characters of plain ASCII." }
+  }
+}
+
 test "a command with a part missing is answered with an example" {
   expect parse("owl c4") fails Mistake {
     advice: "give a square and a direction, as in: owl d4 left",
@@ -54,6 +70,7 @@ test "a command with a part missing is answered with an example" {
 test "no line causes a panic" (verb: u8, rest: [u8]) {
   start = [
     "", "letter ", "letter c4 ", "owl ", "turn c4 ", "join ", "check ", "open ", "open den ", "go ",
-  ][verb % 10]
+    "say", " SAY ",
+  ][verb % 12]
   _ = parse(concat([start, rest])) catch _ { return }
 }

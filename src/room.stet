@@ -1,6 +1,6 @@
 // What players call a table: who is at it, who has a seat, the game and its clock.
 import shared_state { Tx }
-import ./command { Name }
+import ./command { Name, Remark }
 import ./game { Game, Move, is_retired, is_skipped, max_players, min_players }
 import ./grid { Side }
 import ./outboxes { Client, Outboxes }
@@ -266,6 +266,11 @@ fn Room.announce(self, edit outboxes: Outboxes, edit tx: Tx, text: Str) {
   }
 
   outboxes.tell_all(edit tx, @present, text)
+}
+
+pub fn Room.say(self, edit outboxes: Outboxes, edit tx: Tx, client: Client, remark: Remark) {
+  speaker: Str = if @seat_of(client) is some(at) { @seats[at].name } else { "A watcher" }
+  @announce(edit outboxes, edit tx, "{speaker} says: {remark}\n")
 }
 
 pub fn Room.admit(edit self, client: Client) {

@@ -193,6 +193,7 @@ fn obey(
     :open(name, side) => club.open(edit tx, client, address, name, side)
     :go(name) => club.go(edit tx, client, name)
     :tables => club.tell(edit tx, client, club.listing(client))
+    :say(remark) => club.say(edit tx, client, remark)
     :check(word) => {
       verdict = if list.has(word) { "is" } else { "isn't" }
       club.tell(edit tx, client, "{word.upper_ascii()} {verdict} in the word list.\n")

@@ -10,7 +10,7 @@ const key_size = 32
 const lines: List<Text> = [
   "start", "start", "pass", "letter a1 a", "owl b1 left", "turn b1 up", "owl z9 up", "leave",
   "board", "owls", "paid", "check a", "help", "quit", "hoot", "join ann", "rejoin 0123",
-  "open den", "open attic 4", "go den", "go main", "tables",
+  "open den", "open attic 4", "go den", "go main", "tables", "say Hello", "say",
 ]
 
 // One of the people in `names`, with the latest key that they were sent.
