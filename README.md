@@ -71,6 +71,13 @@ A table other than `main` closes as soon as nobody is at it and no game is on. A
 have all dropped stays open for them, with its clock running, until it ends. There may be 100 tables
 besides `main`, and 40 of those may have been opened from one address.
 
+## Talking
+
+`say good game` sends `ann says: good game` to everyone at your table, or `A watcher says: good
+game` if you have no seat. A remark may have up to 200 characters of printable ASCII. You can talk
+at any time, and it isn't a move, so your clock keeps running. Remarks aren't logged, or shown to
+somebody who comes later.
+
 ## What's proved, and what's tested
 
 ### Proved

@@ -66,6 +66,7 @@ pub const help = """
     tables           list the tables, and who is playing at each
     go NAME          go to a table, once you've left your seat
     open NAME SIZE   open a table and go to it. SIZE is 3 to 26, or leave it out
+    say TEXT         talk to your table, in up to 200 characters of plain ASCII
     check WORD       look a word up
     help, quit
 

@@ -1153,6 +1153,14 @@ fn expect_heard(speaker: Str, typed: Str, line: Str, hearers: [Str]) {
   }
 }
 
+test "help gives say and its limit" with scenarios {
+  with_server(() => {
+    expect send("ann", "help\n")
+      .lines()
+      .any(line => line.starts_with("  say TEXT  ") and line.contains("200 characters"))
+  })
+}
+
 test "a remark reaches everyone at the table, but not somebody who comes later" with scenarios {
   with_server(() => {
     both = ["ann", "bob"]
