@@ -87,3 +87,6 @@ Those about a game hold at each table.
 - An address may ask for a seat, by `join` or `rejoin`, 100 times in a burst and then 10 times a
   second, however many connections and tables it uses. The rest wait, so a flood can delay a rejoin
   from the flooder's own address.
+- An address may also make 100 remarks in a burst and then 10 a second, counted apart from its
+  seats. The rest wait, with whatever was typed after them, but a seated player's waits only half a
+  second. So a flood can hold up a watcher's remark from the flooder's own address.

@@ -180,7 +180,7 @@ pub fn Club.listing(self, client: Client) -> Text {
   "{text}You're at {@places.at(client)}.\n"
 }
 
-fn Club.is_seated(self, client: Client) -> Bool {
+pub fn Club.is_seated(self, client: Client) -> Bool {
   claim result == @seats_client(client)
 
   @room_of(client).seat_of(client) is not none

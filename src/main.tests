@@ -1292,6 +1292,61 @@ test "no remark reaches the log, even one that's refused" with scenarios {
   })
 }
 
+const longest_remark = "say {"x".repeat(200)}\n"
+
+test "new connections can't make remarks any faster than one can" with scenarios {
+  set_time_limit(120s)
+  with_server(() => {
+    _ = send("ann", "join ann\n")
+    way_in = each("", "join eve\n")
+    start = checkpoint()
+    for visit in 0..20 {
+      _ = write_bytes("eve-{visit}", "{way_in}{"say hoot\n".repeat(100)}quit\n", 1ms)
+    }
+
+    heard = receive("ann").count(" says: hoot\n")
+    seconds = (checkpoint().at - start.at).ceil_div(1000)
+    expect 100 <= heard <= 100 + 12 * seconds
+  })
+}
+
+test "remarks that have to wait all arrive, in order" with scenarios {
+  with_server(() => {
+    _ = send("ann", each("", "join ann\n"))
+    catch_up(["bob"])
+    numbers = List.filled_by(150, number => "{number}")
+    _ = send("ann", numbers.map(number => "say {number}\n").join(""))
+    wait(6s)
+    expect receive("bob").lines().map(line => Text(line.cut_last(' ').1 else "")) == numbers
+  })
+}
+
+test "a flood of remarks from a player's own address holds up neither their rejoin nor their move"
+    with scenarios {
+  set_time_limit(120s)
+  with_server(() => {
+    rejoin = join_for_key("ann")
+    _ = send("bob", "join bob\nstart\n")
+    close("ann")
+    flooders = ["bob"] + List.filled_by(50, eve => "eve-{eve}")
+    _ = tasks.map(flooders, flooder => write_bytes(flooder, "say hoot\n".repeat(200), 1ms))
+    reply = write_bytes_until("ann again", "{rejoin}say sorry\npass\n", 1s, reply => {
+      reply.bytes().contains("bob to move")
+    })
+
+    expect reply.bytes().contains("ann says: sorry\nann passes.\n")
+  })
+}
+
+test "a flood of remarks doesn't delay one from another address" with scenarios {
+  set_time_limit(120s)
+  with_server(() => {
+    _held = connect_from("eve", 50, longest_remark.repeat(20))
+    reply = write_bytes_until("ann", "say hello\n", 10ms, reply => reply.bytes().contains("hello"))
+    expect reply.bytes().contains("A watcher says: hello\n")
+  })
+}
+
 // Reading the time panics between these two moments, as a change does when memory is short.
 shared type FaultyClock { from: MonotonicTime, until: MonotonicTime }
 

@@ -25,6 +25,14 @@ const pace = rate_limit.BucketLimit { n: 20, per: 1s, burst: 200 }
 // are both announced, which is why this is half of `pace`.
 const seat_pace = rate.Rate { name: "seats", n: 10, per: 1s, burst: 100 }
 
+// Anybody can talk, and each remark goes to a whole table, so remarks are paced by address as well.
+// They have their own count, so that they never hold up a rejoin.
+const remark_pace = rate.Rate { name: "remarks", n: 10, per: 1s, burst: 100 }
+
+// A player's next move waits behind their remark, so a flood from their own address mustn't hold
+// that up for long. A table has too few seats to make a flood at this pace.
+const seated_remark_delay = 500ms
+
 // A club may share one address, and two that are at their limit still leave room for others.
 const share = slots.Limit { name: "connections", max_per_key: 400 }
 
@@ -81,6 +89,7 @@ fn converse(edit connection: listener.Connection, address: Str, list: WordList) 
       if not pause(edit connection, visit.client, delay) { return }
     }
 
+    if is_remark(line) and not wait_to_speak(edit connection, visit.client, address) { return }
     if not line.trim().is_empty() { answer(visit.client, address, line, list) }
   }
 }
@@ -123,6 +132,25 @@ fn pause(edit connection: listener.Connection, client: Client, delay: Duration) 
 fn asks_for_seat(line: [u8]) -> Bool {
   request = command.parse(line) catch _ { return false }
   request is :join(_) | :rejoin(_)
+}
+
+fn is_remark(line: [u8]) -> Bool {
+  request = command.parse(line) catch _ { return false }
+  request is :say(_)
+}
+
+// Returns false if the connection has to end.
+fn wait_to_speak(edit connection: listener.Connection, client: Client, address: Str) -> Bool {
+  while not rate.spend(remark_pace, address, 1) {
+    if shared_state.read(Shared, club => club.is_seated(client)) {
+      return pause(edit connection, client, seated_remark_delay)
+    }
+
+    delay = Duration.from_ms(rate.remaining(remark_pace, address).wait_ms)
+    if not pause(edit connection, client, delay) { return false }
+  }
+
+  true
 }
 
 // People make typing mistakes, so a bad line gets advice and the connection stays open. The
