@@ -1347,6 +1347,26 @@ test "a flood of remarks doesn't delay one from another address" with scenarios 
   })
 }
 
+test "a flood of remarks can't push out a player whose link has stalled" with scenarios {
+  set_time_limit(120s)
+  with_server(() => {
+    _ = send("ann", "join ann\n")
+    eve = connect_from("eve", 8, "")
+    for at, socket in eve {
+      way_in = if at < 6 { "join {"e".repeat(at + 1)}\n" } else { "" }
+      _ = Net.write(socket, way_in + longest_remark.repeat(250))
+    }
+
+    for _ in 0..55 {
+      wait(1s)
+      _ = received_by(eve)
+    }
+
+    expect not write_bytes("ann", "", 1s).is_closed()
+    expect send("ann", "join ann\n").contains("No: you already have a seat.\n")
+  })
+}
+
 // Reading the time panics between these two moments, as a change does when memory is short.
 shared type FaultyClock { from: MonotonicTime, until: MonotonicTime }
 

@@ -11,7 +11,12 @@ pub type Client = distinct Int
 
 // A change copies each outbox that it adds to, in the memory of the client who made it. A Queue of
 // frozen messages keeps that cheap, however many others have fallen behind.
-data Outbox { messages: Queue<Frozen<Text>> = Queue(), bytes: Int = 0, is_last: Bool = false }
+data Outbox {
+  messages: Queue<Frozen<Text>> = Queue(),
+  bytes: Int = 0,  // not counting remarks
+  remark_bytes: Int = 0,
+  is_last: Bool = false,
+}
 
 // If `is_last` is set, the connection ends once the text is sent.
 pub data Delivery { text: Text, is_last: Bool = false }
@@ -60,7 +65,9 @@ pub fn Outboxes.open(edit self) -> Client {
 
 pub fn Outboxes.close(edit self, client: Client) { @boxes.remove(client) }
 
-pub fn Outboxes.has_output(self, client: Client) -> Bool { @boxes.at(client).bytes > 0 }
+pub fn Outboxes.has_output(self, client: Client) -> Bool {
+  not @boxes.at(client).messages.is_empty()
+}
 
 // Says that this client has been told goodbye, though its connection may not have ended yet.
 pub fn Outboxes.is_dismissed(self, client: Client) -> Bool {
@@ -77,18 +84,31 @@ pub fn Outboxes.collect(edit self, client: Client) -> Delivery {
 }
 
 // Only the backlog counts toward the limit, so that one long reply doesn't end a connection.
-fn Outboxes.post(edit self, edit tx: Tx, client: Client, message: Frozen<Text>) {
+fn Outbox.add_news(edit self, message: Frozen<Text>) {
+  @is_last = @bytes > max_backlog
+  sent = if @is_last { Frozen.of(Text("You fell too far behind. Goodbye.\n")) } else { message }
+  @bytes += sent.size
+  @messages.push_back(sent)
+}
+
+// A client that's too far behind misses the remark. If it were disconnected instead, anybody could
+// talk a player on a slow link out of their seat.
+fn Outbox.add_remark(edit self, message: Frozen<Text>) {
+  if @remark_bytes > max_backlog { return }
+  @remark_bytes += message.size
+  @messages.push_back(message)
+}
+
+fn Outboxes.post(
+  edit self,
+  edit tx: Tx,
+  client: Client,
+  message: Frozen<Text>,
+  is_remark: Bool = false,
+) {
   if @boxes.at(client).is_last { return }
   edit outbox = @boxes.at_to_edit(client)
-  outbox.is_last = outbox.bytes > max_backlog
-  sent = if outbox.is_last {
-    Frozen.of(Text("You fell too far behind. Goodbye.\n"))
-  } else {
-    message
-  }
-
-  outbox.bytes += sent.size
-  outbox.messages.push_back(sent)
+  if is_remark { outbox.add_remark(message) } else { outbox.add_news(message) }
   tx.wake_all(wake_key(client))
 }
 
@@ -103,6 +123,11 @@ pub fn Outboxes.tell_all(edit self, edit tx: Tx, clients: Set<Client>, take text
 
   message = Frozen.of(text)
   for client in clients { @post(edit tx, client, message) }
+}
+
+pub fn Outboxes.pass_on_remark(edit self, edit tx: Tx, clients: Set<Client>, take line: Text) {
+  message = Frozen.of(line)
+  for client in clients { @post(edit tx, client, message, is_remark: true) }
 }
 
 // Sends this, and then ends the connection.

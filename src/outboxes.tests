@@ -18,3 +18,27 @@ test "one long reply isn't a backlog" {
   outboxes.tell(edit tx, client, "x".repeat(2 * max_backlog))
   expect not outboxes.collect(client).is_last
 }
+
+test "a client that falls far behind on remarks misses some, but no news" {
+  var outboxes = Outboxes.new(), tx = Tx.for_test()
+  slow = outboxes.open()
+  quick = outboxes.open()
+  page = "x".repeat(40_000)
+  for _ in 0..5 {
+    outboxes.pass_on_remark(edit tx, Set.of([slow, quick]), page)
+    expect outboxes.collect(quick) == Delivery { text: page }
+  }
+
+  outboxes.tell(edit tx, slow, "news")
+  expect outboxes.collect(slow) == Delivery { text: "{page}{page}news" }
+  outboxes.pass_on_remark(edit tx, Set.of([slow]), "hello")
+  expect outboxes.collect(slow) == Delivery { text: "hello" }
+}
+
+test "no remark follows a goodbye" {
+  var outboxes = Outboxes.new(), tx = Tx.for_test()
+  client = outboxes.open()
+  outboxes.dismiss(edit tx, client, "Goodbye.")
+  outboxes.pass_on_remark(edit tx, Set.of([client]), "hello")
+  expect outboxes.collect(client) == Delivery { text: "Goodbye.", is_last: true }
+}

@@ -270,7 +270,7 @@ fn Room.announce(self, edit outboxes: Outboxes, edit tx: Tx, text: Str) {
 
 pub fn Room.say(self, edit outboxes: Outboxes, edit tx: Tx, client: Client, remark: Remark) {
   speaker: Str = if @seat_of(client) is some(at) { @seats[at].name } else { "A watcher" }
-  @announce(edit outboxes, edit tx, "{speaker} says: {remark}\n")
+  outboxes.pass_on_remark(edit tx, @present, "{speaker} says: {remark}\n")
 }
 
 pub fn Room.admit(edit self, client: Client) {
