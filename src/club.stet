@@ -94,7 +94,7 @@ pub spec fn Club.spares_others(self, before: Club, client: Client) -> Bool {
 }
 
 // Says that no seat, game or clock has changed, though a table with no players may have closed.
-spec fn Club.plays_as(self, before: Club) -> Bool {
+pub spec fn Club.plays_as(self, before: Club) -> Bool {
   every name: Name {
     if before.rooms.get(name) is some(was) {
       if @rooms.get(name) is some(room) { room.plays_as(was) } else { was.is_free() }

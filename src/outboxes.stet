@@ -43,6 +43,17 @@ pub spec fn Outboxes.differ_only_among(self, before: Outboxes, clients: Set<Clie
   }
 }
 
+// Says that nobody has been cut off, or brought any closer to it.
+pub spec fn Outboxes.endangers_nobody(self, before: Outboxes) -> Bool {
+  every client: Client {
+    if before.boxes.get(client) is some(was) {
+      @boxes.get(client) is some(outbox)
+        and outbox.is_last == was.is_last
+        and outbox.bytes == was.bytes
+    }
+  }
+}
+
 pub fn Outboxes.new() -> Outboxes { Outboxes {} }
 
 pub fn Outboxes.visit(edit self, edit visitor: Visitor) {
@@ -84,21 +95,6 @@ pub fn Outboxes.collect(edit self, client: Client) -> Delivery {
 }
 
 // Only the backlog counts toward the limit, so that one long reply doesn't end a connection.
-fn Outbox.add_news(edit self, message: Frozen<Text>) {
-  @is_last = @bytes > max_backlog
-  sent = if @is_last { Frozen.of(Text("You fell too far behind. Goodbye.\n")) } else { message }
-  @bytes += sent.size
-  @messages.push_back(sent)
-}
-
-// A client that's too far behind misses the remark. If it were disconnected instead, anybody could
-// talk a player on a slow link out of their seat.
-fn Outbox.add_remark(edit self, message: Frozen<Text>) {
-  if @remark_bytes > max_backlog { return }
-  @remark_bytes += message.size
-  @messages.push_back(message)
-}
-
 fn Outboxes.post(
   edit self,
   edit tx: Tx,
@@ -108,7 +104,24 @@ fn Outboxes.post(
 ) {
   if @boxes.at(client).is_last { return }
   edit outbox = @boxes.at_to_edit(client)
-  if is_remark { outbox.add_remark(message) } else { outbox.add_news(message) }
+  if is_remark {
+    // A client that's too far behind misses the remark. If it were disconnected instead, anybody
+    // could talk a player on a slow link out of their seat.
+    if outbox.remark_bytes > max_backlog { return }
+    outbox.remark_bytes += message.size
+    outbox.messages.push_back(message)
+  } else {
+    outbox.is_last = outbox.bytes > max_backlog
+    sent = if outbox.is_last {
+      Frozen.of(Text("You fell too far behind. Goodbye.\n"))
+    } else {
+      message
+    }
+
+    outbox.bytes += sent.size
+    outbox.messages.push_back(sent)
+  }
+
   tx.wake_all(wake_key(client))
 }
 
@@ -126,6 +139,9 @@ pub fn Outboxes.tell_all(edit self, edit tx: Tx, clients: Set<Client>, take text
 }
 
 pub fn Outboxes.pass_on_remark(edit self, edit tx: Tx, clients: Set<Client>, take line: Text) {
+  claim @differ_only_among(old self, clients)
+  claim @endangers_nobody(old self)
+
   message = Frozen.of(line)
   for client in clients { @post(edit tx, client, message, is_remark: true) }
 }

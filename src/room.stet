@@ -269,6 +269,26 @@ fn Room.announce(self, edit outboxes: Outboxes, edit tx: Tx, text: Str) {
 }
 
 pub fn Room.say(self, edit outboxes: Outboxes, edit tx: Tx, client: Client, remark: Remark) {
+  claim outboxes.differ_only_among(old outboxes, @present)
+  claim outboxes.endangers_nobody(old outboxes)
+
+  // It goes to the whole table, under the name of the seat that this connection holds.
+  claim Outboxes.pass_on_remark.calls.size == 1
+  claim before Outboxes.pass_on_remark(_, _, clients, line) {
+    identical(clients, @present)
+      and (@seats_client(client) or line == "A watcher says: {remark}\n")
+      and every seat in @seats {
+        seat.client != client or line == "{seat.name} says: {remark}\n"
+      }
+  }
+
+  // Nothing in it can start another line, or move a terminal's cursor.
+  claim before Outboxes.pass_on_remark(_, _, _, line) {
+    every at, byte in line.bytes {
+      if at == line.size - 1 { byte == '\n' } else { ' ' <= byte <= '~' }
+    }
+  }
+
   speaker: Str = if @seat_of(client) is some(at) { @seats[at].name } else { "A watcher" }
   outboxes.pass_on_remark(edit tx, @present, "{speaker} says: {remark}\n")
 }

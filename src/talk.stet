@@ -208,6 +208,12 @@ fn obey(
 
   claim before Room.join(_, _, _, player, name) { player == client and request == :join(name) }
 
+  // Nobody speaks for somebody else. Talking changes no seat, game or clock, and cuts nobody off.
+  claim before Room.say(_, _, _, speaker, remark) { speaker == client and request == :say(remark) }
+  claim if request is :say(_) {
+    club.plays_as(old club) and club.outboxes.endangers_nobody((old club).outboxes)
+  }
+
   if club.outboxes.is_dismissed(client) { return }
   match request {
     :join(name) => club.join(edit tx, client, name)
