@@ -70,6 +70,24 @@ def flood_joins():
             assert time.monotonic() - start < 1
 
 
+# The largest remarks, as fast as 400 connections can send them, to a table of nearly 800.
+def flood_remarks():
+    with game() as (ann, bob, rejoin):
+        held = [connect(HOME) for _ in range(390)] + [connect(STRANGER) for _ in range(400)]
+        for client in held[390:]:
+            client.sendall(f"say {'x' * 200}\n".encode() * 200)
+        for column in "abc":
+            time.sleep(1)
+            start = time.monotonic()
+            ann.close()
+            ann = connect(HOME)
+            reply = ask(ann, f"{rejoin}say hello\nletter {column}1 a\n", f"ann puts A on {column}1")
+            assert "ann says: hello\n" in reply and "ann puts" in reply, reply[-300:]
+            reply = ask(bob, f"letter {column}2 a\n", f"bob puts A on {column}2")
+            assert f"A watcher says: {'x' * 200}\n" in reply and "bob puts" in reply, reply[-300:]
+            assert time.monotonic() - start < 1
+
+
 try:
     socket.socket().bind((STRANGER, 0))
     resource.setrlimit(resource.RLIMIT_NOFILE, (2048, resource.getrlimit(resource.RLIMIT_NOFILE)[1]))
@@ -82,3 +100,4 @@ with open("words.txt", "w") as words:
     words.write("at\ncat\n")
 hold_connections()
 flood_joins()
+flood_remarks()
