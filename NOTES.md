@@ -1,5 +1,10 @@
 # Notes
 
+## Open question
+- Is it right to slow remarks, and to let somebody who is far behind miss some? The ticket has
+  everyone at the table sent each remark, and gives no pace. But then a flood of them pushes players
+  out, against rule 8. For now rule 8 wins, as the last two rules below say.
+
 ## Rules that must always hold
 Those about a game hold at each table.
 
@@ -75,6 +80,8 @@ Those about a game hold at each table.
 - A game mustn't get noticeably slower because others are on.
 - A refused command gets a line that begins with "No:". A wrong key, or a line of over 256 bytes,
   ends the connection.
+- A connection whose first line looks like a browser's request is closed, even if that line is a
+  remark, as `say hello HTTP/1.1` is.
 - The server takes 1,000 connections. After a burst of 200 lines, each is slowed to 20 a second. One
   is dropped if it falls 64 KB behind, takes nothing that it's sent for a minute, or stops for ten
   minutes partway through a line. When the server is full, a watcher who has never typed anything

@@ -73,10 +73,15 @@ besides `main`, and 40 of those may have been opened from one address.
 
 ## Talking
 
-`say good game` sends `ann says: good game` to everyone at your table, or `A watcher says: good
-game` if you have no seat. A remark may have up to 200 characters of printable ASCII. You can talk
-at any time, and it isn't a move, so your clock keeps running. Remarks aren't logged, or shown to
+`say good game` sends `ann says: good game` to everyone at your table. If you have no seat, the
+speaker is `A watcher`. A remark may have up to 200 characters of printable ASCII. You can talk at
+any time, and it isn't a move, so your clock keeps running. Remarks aren't logged, or shown to
 somebody who comes later.
+
+So that talk can't push a player out, remarks from one address are slowed to 10 a second after a
+burst of 100, though a seated player's waits only half a second. Somebody who is 64 KB behind on
+remarks misses new ones until they catch up. A flood can still fill a slow link, and make the
+game's news late there.
 
 ## What's proved, and what's tested
 
@@ -156,6 +161,14 @@ Tables:
 - There are never more than 100 tables besides `main`, or 40 from one address. Telling addresses
   apart is only tested.
 
+Talk:
+
+- A remark is one line of printable ASCII, under the name of the seat that its speaker holds, or
+  `A watcher` if they hold none. It's addressed to everyone at the speaker's table, and sent to
+  nobody else. That it arrives, and is what was typed, is only tested.
+- Talking changes no seat, game or clock at any table. It never gets anybody cut off for falling
+  behind, or counts toward that.
+
 While memory lasts, neither the clock nor a command panics, except perhaps over a connection or an
 outbox that's missing, or a count of bytes or rows that goes out of range. The proof leaves out
 parsing, connecting, disconnecting and sending replies.
@@ -174,6 +187,8 @@ doesn't cover the line that hands a key out, or the one that a player types to u
   replies and announcements reach their clients, in order.
 - That no key reaches the log, and that no reply depends on one: random sessions are run twice with
   different keys, and compared. How long a reply takes isn't checked.
+- That remarks are paced, aren't logged or shown to latecomers, and are missed only by somebody who
+  is far behind.
 - That seats keep their order when somebody leaves before a game, and that a goodbye closes its
   connection.
 - That the clock tries again a second after a panic, which undoes its change, and that a panic at
@@ -184,4 +199,5 @@ doesn't cover the line that hands a key out, or the one that a player types to u
 
 Random games, with passes, idle turns and leavers, are compared with a plain model of the spec. One
 script plays the largest game on the built server, with a million words, and another floods it from
-a second address. A third plays at 100 tables at once, where each move has to take under a second.
+a second address, with connections, joins and remarks. A third plays at 100 tables at once, where
+each move has to take under a second.
