@@ -58,8 +58,8 @@ Those about a game hold at each table.
 - An owl can be turned to any of the three other directions in one move.
 - A turn that runs out counts as a pass. A player who misses two in a row is out. The clock
   looks once a second, so a move that's less than a second late may still count.
-- A player who is out, by `leave` or by the clock, can't win. Their owls stay, and a word that one of
-  those reads is still paid to them. Players with equal best scores share the win.
+- A player who is out, by `leave` or by the clock, can't win. Their owls stay, and a word that one
+  of those reads is still paid to them. Players with equal best scores share the win.
 - Before a game, `quit` or a lost connection frees the seat. During one, the seat is kept and its
   clock runs. `rejoin`, with the key that `join` sent, takes it back and ends its old connection.
   A key is no use once its player is out or its game has ended.
