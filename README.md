@@ -19,8 +19,8 @@ A server keeps its tables and games in memory only. Anyone who can reach the por
 watch at any or take a free seat, and nothing is encrypted.
 
 It takes 1,000 connections, and 400 from any one address, so one stranger can't keep a player from
-rejoining. There are two limits to that. Many addresses together can still fill the server, and as
-few as three will do. And a flooder who shares a player's address can delay or block that player's
+rejoining. There are two limits to that. Several addresses together can still fill the server, and
+as few as two will do. And a flooder who shares a player's address can delay or block that player's
 rejoin.
 
 ## Playing
@@ -78,16 +78,20 @@ speaker is `A watcher`. A remark may have up to 200 characters of printable ASCI
 any time, and it isn't a move, so your clock keeps running. Remarks aren't logged, or shown to
 somebody who comes later.
 
-So that talk can't push a player out, remarks from one address are slowed to 10 a second after a
-burst of 100, though a seated player's waits only half a second. Somebody who is 64 KB behind on
-remarks misses new ones until they catch up. A flood can still fill a slow link, and make the
-game's news late there.
+Talk mustn't push a player out. So remarks from one address are slowed to 10 a second after a burst
+of 100, though a seated player's waits only half a second. Somebody who is 64 KB behind on remarks
+misses new ones until they catch up. A flood can still fill a slow link, make the game's news late
+there, and get that player cut off. That last is a known bug, which REVIEWS.md describes.
 
 ## What's proved, and what's tested
 
 ### Proved
 
 These hold at every table, for every grid, word list and series of commands.
+
+None of them says that a player stays connected. A flood isn't meant to get a player cut off, but
+that's only tested, and a flood of remarks can do it to one who reads slowly (see REVIEWS.md).
+Before a game, being cut off costs them their seat.
 
 Words:
 
@@ -122,9 +126,9 @@ Seats:
   connection has two anywhere.
 - During a game, the seats match the players, in order. One who is out has no seat to come back to.
 - A seat passes to another connection only for its key, and that key always works from a connection
-  with no seat, at any table. Nothing else that a client types, and nor its dropping out, changes
-  somebody else's seat, unless it ends the game. That a flood can't get a player cut off is only
-  tested.
+  with no seat, at any table.
+- Without that key, nobody changes another player's seat by typing a command or by dropping out,
+  unless that ends the game, which frees every seat.
 - A wrong key gets a goodbye, and so does a connection whose seat is taken over. Nothing that a
   connection has sent is carried out while its goodbye is waiting to go.
 - A key is made of 16 random bytes, and handing it out changes no outbox but its player's.
@@ -146,8 +150,8 @@ Tables:
 
 - A connection begins at `main`, and is at one open table at a time. Nobody else's command moves it,
   and its seat, if it has one, is at that table.
-- Without a key to a seat there, nothing that a client types changes the seats, game or clock of
-  another table. Nor does its dropping out, or another table's clock.
+- Nothing that a client types changes the seats, game or clock of another table, unless it's the
+  key to a seat there. A lost connection or a turn that runs out changes only its own table.
 - A command sends nothing to anybody but those at the table where its connection ends up. A lost
   connection or a clock sends nothing beyond its own table. Nobody else is told of an `open` or a
   `go`, and neither changes any seat, game or clock.
@@ -166,8 +170,9 @@ Talk:
 - A remark is one line of printable ASCII, under the name of the seat that its speaker holds, or
   `A watcher` if they hold none. It's addressed to everyone at the speaker's table, and sent to
   nobody else. That it arrives, and is what was typed, is only tested.
-- Talking changes no seat, game or clock at any table. It never gets anybody cut off for falling
-  behind, or counts toward that.
+- A remark changes no seat, game or clock at any table.
+- A remark isn't counted in the 64 KB of unsent news that gets a connection cut off. It can still
+  hold up the news behind it, which is counted.
 
 While memory lasts, neither the clock nor a command panics, except perhaps over a connection or an
 outbox that's missing, or a count of bytes or rows that goes out of range. The proof leaves out
@@ -188,7 +193,7 @@ doesn't cover the line that hands a key out, or the one that a player types to u
 - That no key reaches the log, and that no reply depends on one: random sessions are run twice with
   different keys, and compared. How long a reply takes isn't checked.
 - That remarks are paced, aren't logged or shown to latecomers, and are missed only by somebody who
-  is far behind.
+  has 64 KB of them waiting. That can be a prompt reader, if hundreds talk at once.
 - That seats keep their order when somebody leaves before a game, and that a goodbye closes its
   connection.
 - That the clock tries again a second after a panic, which undoes its change, and that a panic at
