@@ -71,3 +71,58 @@ Each of these follows the rules as they're written, but could hurt a user.
    any table.
 7. **A first line of `say hello HTTP/1.1` closes the connection without a word,** as NOTES.md says.
    Remarks of other shapes that mention HTTP got through.
+
+## 2027-01-08, at c93befd
+
+No new bug was found. The one above is still open, and wasn't tried again. Everything here was seen
+on the built server, over the loopback.
+
+### What was tried
+- Word lists with CRLF, bare CR, a BOM, UTF-16, repeats or nothing in them, and ones reached through
+  links or a pipe. The edges of `--size` and `--turn-time`, an IPv6 listener with IPv4 callers, and
+  low limits on open files.
+- Clients that half-close, send a byte at a time, or stop partway through a line for ten minutes.
+- About 700,000 random commands from 60 clients at once, on nine tables with a turn time of 1 s,
+  with resets and takeovers by key. That made 18,000 games and 4,600 missed turns. Nothing
+  panicked, and every table but `main` closed afterward. The replies weren't checked against a
+  model.
+- A `paid` reply of 92 KB racing with news, and 100 connections joining, starting and leaving at
+  once on grids of up to 26. No prompt reader was dropped.
+- A large game in front of 780 watchers who were far behind. Memory leveled off near 120 MB, and a
+  move took 3 ms at most.
+- 80 clocks running out together under a flood. The latest was 1.3 s late.
+- Floods from one address that reconnect for a new burst of lines. See item 8.
+- A shutdown during a game. A client whose lines were being slowed was closed without the goodbye.
+
+### For the owner to decide
+The numbers go on from the list above.
+
+8. **One address can get a player's rejoin turned away, though the server isn't full.** README.md
+   says that "one stranger can't keep a player from rejoining", and rule 12 is much the same. Ann
+   drops from a game at `den`. A stranger at one other address opens `big` at size 26, and plays it
+   nearly full: owls along the top and left, facing in, and A's elsewhere. Then each of his workers
+   keeps connecting, sending `go big`, 198 lines of `pass` and `quit`, and resetting the connection
+   if it's still open after 100 ms (200 ms where there are 2,500 workers). Ann tries her key a
+   quarter of a second after each answer, for 40 s.
+
+   | Word list | Workers | Tries that failed | Longest time out |
+   |-|-|-|-|
+   | words.txt | 2,500 | 13 of 82 | 2.3 s |
+   | words.txt | 800 | 0 of 201, in two runs | 0.4 s |
+   | 1 to 25 A's | 2,500 | 14 of 46 | 3.7 s |
+   | 1 to 25 A's | 800 | 17 of 69 | 2.4 s |
+   | words.txt | 800 that send only joins, or nothing | 0 of 195 | under 0.1 s |
+
+   A failed try got `The server is full. Try again later.` or a reset. Counted just after one, the
+   server had fewer than 400 sockets open. Bob, who stayed connected, was answered within 20 ms.
+   This isn't counted as a bug, since it looks like the listener's way of holding off callers when
+   it's overloaded, and trying again always worked. But Ann's clock runs meanwhile, and README.md
+   doesn't give this among the limits to its promise.
+9. **One address can hold every table, despite the limit of 40.** A table counts against its
+   opener for as long as anybody is at it. A stranger left an idle watcher at each of the 40 tables
+   that a club's address had opened and left, and the club's next `open den` got `No: there's no
+   room for another table.` He did the same to 20 from a third address, opened 40 of his own, and
+   started a game against himself at all 101. With 262 connections, that left a newcomer at a fourth
+   address nowhere to sit and no table to open. He has to wait for others to open the 60.
+10. **A name can make a result read wrongly.** A player may be called `nobody` or `everyone`, and
+    then the table is told `Game over: only one player is left. nobody wins.`
