@@ -1367,6 +1367,83 @@ test "a flood of remarks can't push out a player whose link has stalled" with sc
   })
 }
 
+const joins_and_leaves = "join {"e".repeat(16)}\nleave\n".repeat(5)
+const missed = "You missed some news.\n"
+
+// Every half second, each of these connections sends its own text and reads all that it has been
+// sent, and Ann reads up to `sip` bytes.
+fn flood(time: Duration, eve: [net.Conn], texts: [Text], ann: net.Conn, sip: Int) {
+  var ignored = List<u8>()
+  for _ in 0..time.ms() / 500 {
+    for at, text in texts { _ = Net.write(eve[at], text) }
+    _ = tasks.sleep(500ms)
+    _ = received_by(eve)
+    if sip > 0 { _ = Net.read_some(ann, edit ignored, sip) }
+  }
+}
+
+// Reads until nothing more comes.
+fn backlog_of(socket: net.Conn) -> Text {
+  var text = ""
+  loop {
+    wait(1s)
+    more = received_on(socket)
+    if more.is_empty() { return text }
+    text.add(more)
+  }
+}
+
+test "a player who reads slowly, or not at all, keeps their seat through seven minutes of talk"
+    with scenarios {
+  set_time_limit(120s)
+  with_server(() => {
+    ann = connect_from("home", 1, "join ann\n")
+    eve = connect_from("eve", 7, "")
+    (sip, seated) = each((2000, 5), (0, 6))
+    for at in 0..seated {
+      _ = ask(eve[at], "join {"e".repeat(15)}{Char(u8('f' + at))}\n")
+    }
+
+    _ = ask(eve[seated], longest_remark.repeat(100))
+    texts = List.filled(seated, longest_remark) + [longest_remark.repeat(5), joins_and_leaves]
+    flood(7m, eve, texts[..7], ann[0], sip)
+
+    _ = backlog_of(ann[0])
+    expect ask(ann[0], "join ann\n") == "No: you already have a seat.\n"
+  })
+}
+
+test "a player who misses the start of their game is shown it, and can play" with scenarios {
+  set_time_limit(120s)
+  with_server(() => {
+    ann = connect_from("home", 1, "join ann\n")
+    var others = connect_from("eve", 1, "")
+    others.append(connect_from("bob", 1, ""))
+    flood(7m, others, [joins_and_leaves], ann[0], 0)
+    start = ask(others[1], "join bob\nstart\n")
+    expect start.ends_with("ann to move.\n") and not start.contains(missed)
+
+    (older, shown) = backlog_of(ann[0]).cut_text(missed)
+    expect older.ends_with(".\n") and not older.contains("bob")
+    expect (shown else "").lines() == [
+      "You're at main.",
+      "",
+      "     a  b  c  d",
+      "  1  .  .  .  .",
+      "  2  .  .  .  .",
+      "  3  .  .  .  .",
+      "  4  .  .  .  .",
+      "",
+      "Score: [1] ann 0   [2] bob 0",
+      "ann to move.",
+    ]
+
+    news = ask(ann[0], "letter a1 c\n")
+    expect news.starts_with("ann puts C on a1.\n") and not news.contains(missed)
+    expect received_on(others[1]) == news
+  })
+}
+
 // Reading the time panics between these two moments, as a change does when memory is short.
 shared type FaultyClock { from: MonotonicTime, until: MonotonicTime }
 
