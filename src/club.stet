@@ -68,6 +68,22 @@ pub type Club {
     }
   }
 
+  // Nobody is cut off as they take a seat or while they have one, unless they quit.
+  claim every method except [dismiss] {
+    every client: Client { not @seats_client(client) or not @cuts_off(old self, client) }
+  }
+
+  // Nor as they lose it, unless it's taken over with its key.
+  claim every method except [dismiss, rejoin] {
+    every client: Client {
+      not (old self).seats_client(client) or not @cuts_off(old self, client)
+    }
+  }
+
+spec fn Club.cuts_off(self, before: Club, client: Client) -> Bool {
+  @outboxes.is_dismissed(client) and not before.outboxes.is_dismissed(client)
+}
+
 spec fn Club.is_playing(self, name: Name) -> Bool {
   @rooms.get(name) is some(room) and room.is_playing()
 }

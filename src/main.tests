@@ -1444,6 +1444,26 @@ test "a player who misses the start of their game is shown it, and can play" wit
   })
 }
 
+test "however a player's link comes to be full, they may leave it unread for an hour"
+    with scenarios {
+  set_time_limit(120s)
+  with_server(["--turn-time", "2h"], () => {
+    way_in = if each(true, false) { "join ann\n" } else { join_for_key("ann") }
+    ann = connect_from("home", 1, way_in)
+    eve = connect_from("eve", 2, "")
+    _ = ask(eve[1], each("", "join eve\nstart\n"))
+    match each("replies", "replies that are slowed", "remarks") {
+      "replies" => _ = Net.write(ann[0], "help\n".repeat(150))
+      "replies that are slowed" => _ = Net.write(ann[0], "\n".repeat(200) + "help\n".repeat(150))
+      else => flood(1m, eve, [longest_remark.repeat(5)], ann[0], 0)
+    }
+
+    wait(1h)
+    _ = backlog_of(ann[0])
+    expect ask(ann[0], "join ann\n") == "No: you already have a seat.\n"
+  })
+}
+
 // Reading the time panics between these two moments, as a change does when memory is short.
 shared type FaultyClock { from: MonotonicTime, until: MonotonicTime }
 

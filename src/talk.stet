@@ -189,6 +189,9 @@ fn obey(
   // Once a connection has been told goodbye, nothing that it has sent changes anything.
   claim if (old club).outboxes.is_dismissed(client) { identical(club, old club) }
 
+  // A player is sent away only at their own request.
+  claim before Club.dismiss(_, _, leaver, _) { leaver == client and request is :quit }
+
   // Without a key, nothing that a client types can take a seat from somebody else.
   claim request is :rejoin(_) or club.spares_others(old club, client)
 

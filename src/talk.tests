@@ -77,3 +77,54 @@ test "nothing that anyone is sent depends on a key, but for the line that hands 
   other = transcript_with_keys(seed, 2)
   for at, text in one { expect text == other[at] }
 }
+
+fn collect(client: Client) -> outboxes.Delivery {
+  shared_state.change(Shared, (club, _) => club.collect(client))
+}
+
+fn without_remarks(text: Str) -> Text {
+  text.lines().filter(line => not line.contains(" says: ")).map(line => "{line}\n").join("")
+}
+
+// Ann reads now and then, while the others act at random. A watcher who keeps up hears what she
+// should. The last time that she reads is just after she has lost her seat, if she does.
+test "a player is sent all the news, or else 64 KB of it and their table as it stands" (
+  seed: Int,
+  may_start: Bool,
+) with Shared = club.new(26, 3m) {
+  set_time_limit(120s)
+  var rng = random.new(seed)
+  ann = connect()
+  watcher = connect()
+  others = [connect(), connect()]
+  answer(ann, "home", "join ann", list)
+  for client in [ann, watcher] { _ = collect(client) }
+  for _ in 0..3 {
+    var news = ""
+    for _ in 0..[5, 50, 3000][rng.below(3)] {
+      if not shared_state.read(Shared, club => club.is_seated(ann)) { break }
+      at = rng.below(others.size)
+      line = match rng.below(1000) {
+        0 if may_start => "start"
+        0..200 => "say {"x".repeat(200)}"
+        200..600 => "join {names[at + 1].repeat(5)}"
+        else => "leave"
+      }
+
+      answer(others[at], "away", line, list)
+      for other in others { _ = collect(other) }
+      news.add(without_remarks(collect(watcher).text))
+    }
+
+    delivery = collect(ann)
+    expect not delivery.is_last and delivery.text.size < 140 << 10
+    if delivery.text.cut_text("You missed some news.\n") is (older, some(shown)) {
+      expect news.starts_with(without_remarks(older))
+      expect 64 << 10 <= without_remarks(older).size < news.size
+      answer(watcher, "away", "go main", list)
+      expect shown == collect(watcher).text
+    } else {
+      expect without_remarks(delivery.text) == news
+    }
+  }
+}
