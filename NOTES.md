@@ -1,10 +1,5 @@
 # Notes
 
-## Open question
-- Is it right to slow remarks, and to let somebody who is far behind miss some? The ticket has
-  everyone at the table sent each remark, and gives no pace. But then a flood of them pushes players
-  out, against rule 8. For now rule 8 wins, as the last two rules below say.
-
 ## Rules that must always hold
 Those about a game hold at each table.
 
@@ -29,6 +24,10 @@ Those about a game hold at each table.
 16. A remark is always a single line, under its real speaker's name or "A watcher", so it can't pass
     for a line of the server's.
 17. A remark is sent only to those at the speaker's table.
+18. However slowly I read, and however long a flood lasts, it never costs me my connection while I
+    have a seat.
+19. If I have a seat and miss any news, I'm told so and shown my table as it stands.
+20. What the server keeps for somebody who doesn't read stays within a fixed size.
 
 ## Other rules
 - There's no bag of tiles. A player may place any letter, or an owl, on any empty square.
@@ -83,9 +82,15 @@ Those about a game hold at each table.
 - A connection whose first line looks like a browser's request is closed, even if that line is a
   remark, as `say hello HTTP/1.1` is.
 - The server takes 1,000 connections. After a burst of 200 lines, each is slowed to 20 a second. One
-  is dropped if it falls 64 KB behind, takes nothing that it's sent for a minute, or stops for ten
-  minutes partway through a line. When the server is full, a watcher who has never typed anything
-  may be dropped to make room for a newcomer. Nobody else is.
+  is dropped if it stops for ten minutes partway through a line. A watcher is also dropped if it
+  falls 64 KB behind on news, or takes nothing that it's sent for a minute. When the server is full,
+  a watcher who has never typed anything may be dropped to make room for a newcomer. Nobody else is.
+- The answer to your own command, such as your key, is never missed and never gets you dropped. What
+  your whole table is told of that command is news, which a player who is behind may miss.
+- A player who loses their seat is a watcher from the next news on, and their minute starts then. If
+  they catch up before they're dropped, they're still told that they missed news.
+- `You missed some news.` and the table follow all else that was waiting, except a goodbye.
+- While a connection's link is full, what it types waits until it reads.
 - An address may hold 400 connections, and an IPv6 /48 counts as one address. One more gets "The
   server is full. Try again later." In a burst of hundreds more, some are reset without that line.
   Counting connections that are closing, an address can have up to 750.

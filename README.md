@@ -80,18 +80,22 @@ somebody who comes later.
 
 Talk mustn't push a player out. So remarks from one address are slowed to 10 a second after a burst
 of 100, though a seated player's waits only half a second. Somebody who is 64 KB behind on remarks
-misses new ones until they catch up. A flood can still fill a slow link, make the game's news late
-there, and get that player cut off. That last is a known bug, which REVIEWS.md describes.
+misses new ones until they catch up, and isn't told.
+
+## Falling behind
+
+While you have a seat, you're never cut off for reading slowly or not at all. At 64 KB behind you
+miss news, but never your key. When you catch up, you're sent `You missed some news.`, and then your
+table as `go` would show it. A watcher is cut off at 64 KB behind, or after a minute without reading.
+
+Your clock runs as usual. A flood can fill a slow link, and then the news is late there, and what
+you type waits until the link has room.
 
 ## What's proved, and what's tested
 
 ### Proved
 
 These hold at every table, for every grid, word list and series of commands.
-
-None of them says that a player stays connected. A flood isn't meant to get a player cut off, but
-that's only tested, and a flood of remarks can do it to one who reads slowly (see REVIEWS.md).
-Before a game, being cut off costs them their seat.
 
 Words:
 
@@ -131,6 +135,8 @@ Seats:
   unless that ends the game, which frees every seat.
 - A wrong key gets a goodbye, and so does a connection whose seat is taken over. Nothing that a
   connection has sent is carried out while its goodbye is waiting to go.
+- However far behind a player is, no command, lost connection or clock gets them a goodbye, unless
+  they quit or their key takes the seat over. That the socket waits for them to read is only tested.
 - A key is made of 16 random bytes, and handing it out changes no outbox but its player's.
 
 The clock:
@@ -171,8 +177,8 @@ Talk:
   `A watcher` if they hold none. It's addressed to everyone at the speaker's table, and sent to
   nobody else. That it arrives, and is what was typed, is only tested.
 - A remark changes no seat, game or clock at any table.
-- A remark isn't counted in the 64 KB of unsent news that gets a connection cut off. It can still
-  hold up the news behind it, which is counted.
+- A remark isn't counted in the 64 KB of unsent news at which a player misses news and a watcher is
+  cut off. It can still hold up the news behind it, which is counted.
 
 While memory lasts, neither the clock nor a command panics, except perhaps over a connection or an
 outbox that's missing, or a count of bytes or rows that goes out of range. The proof leaves out
@@ -198,6 +204,8 @@ doesn't cover the line that hands a key out, or the one that a player types to u
   connection.
 - That the clock tries again a second after a panic, which undoes its change, and that a panic at
   one table doesn't stop the clock at another.
+- That a player who misses news is told so and shown their table, that they never miss their key,
+  and that what's kept for them stays within a fixed size.
 - Slow and flooding clients, and races between players and with the clock.
 - That no number of connections or joins from one address keeps out a player at another, that the
   server takes 1,000 connections, and that nobody who has typed is dropped to make room.
@@ -206,3 +214,5 @@ Random games, with passes, idle turns and leavers, are compared with a plain mod
 script plays the largest game on the built server, with a million words, and another floods it from
 a second address, with connections, joins and remarks. A third plays at 100 tables at once, where
 each move has to take under a second.
+
+The scripts in slow/ take minutes, so `stet test --scripts` leaves them out. Each says how to run it.

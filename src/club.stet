@@ -70,19 +70,17 @@ pub type Club {
 
   // Nobody is cut off as they take a seat or while they have one, unless they quit.
   claim every method except [dismiss] {
-    every client: Client { not @seats_client(client) or not @cuts_off(old self, client) }
+    every client: Client {
+      not @seats_client(client) or not @outboxes.cuts_off(old @outboxes, client)
+    }
   }
 
   // Nor as they lose it, unless it's taken over with its key.
   claim every method except [dismiss, rejoin] {
     every client: Client {
-      not (old self).seats_client(client) or not @cuts_off(old self, client)
+      not (old self).seats_client(client) or not @outboxes.cuts_off(old @outboxes, client)
     }
   }
-
-spec fn Club.cuts_off(self, before: Club, client: Client) -> Bool {
-  @outboxes.is_dismissed(client) and not before.outboxes.is_dismissed(client)
-}
 
 spec fn Club.is_playing(self, name: Name) -> Bool {
   @rooms.get(name) is some(room) and room.is_playing()
@@ -238,7 +236,15 @@ pub fn Club.dismiss(edit self, edit tx: Tx, client: Client, text: Str) {
   @outboxes.dismiss(edit tx, client, text)
 }
 
-pub fn Club.collect(edit self, client: Client) -> Delivery { @outboxes.collect(client) }
+// Returns what `go` shows of the table that the client is at.
+fn Club.surroundings(self, client: Client) -> Text {
+  "You're at {@places.at(client)}.\n{@room_of(client).scene()}"
+}
+
+pub fn Club.collect(edit self, client: Client) -> Delivery {
+  if not @outboxes.has_missed_news(client) { return @outboxes.collect(client) }
+  @outboxes.collect(client, recap: "You missed some news.\n{@surroundings(client)}")
+}
 
 fn Club.has_room_for(self, address: Str) -> Bool {
   @openers.size < max_tables
@@ -284,6 +290,7 @@ pub fn Club.go(edit self, edit tx: Tx, client: Client, name: Name) {
   claim if succeeds { @places.get(client) == name } else { identical(self, old self) }
   claim @plays_as(old self) and @spares_tables(old self, client, none)
   claim @moves_only(old self, client) and @outboxes.differ_only_for(old @outboxes, client)
+  claim every other: Client { not @outboxes.cuts_off(old @outboxes, other) }
 
   from = copy @places.at(client)
   if name != from {
@@ -295,7 +302,7 @@ pub fn Club.go(edit self, edit tx: Tx, client: Client, name: Name) {
     @close_if_deserted(from)
   }
 
-  @outboxes.tell(edit tx, client, "You're at {name}.\n{@room_named(name).scene()}")
+  @outboxes.tell(edit tx, client, @surroundings(client))
 }
 
 pub fn Club.join(edit self, edit tx: Tx, client: Client, name: Name) {

@@ -12,7 +12,7 @@ test "a player doesn't pay in memory for the backlogs of watchers who have stopp
   for _ in 0..30 {
     shared_state.change(
       Shared,
-      (club, tx) => club.outboxes.tell_all(edit tx, everyone, "x".repeat(2000)),
+      (club, tx) => club.outboxes.tell_all(edit tx, everyone, [], "x".repeat(2000)),
     )
   }
 
@@ -21,4 +21,34 @@ test "a player doesn't pay in memory for the backlogs of watchers who have stopp
   })
 
   expect shared_state.read(Shared, club => club.room_of(player).seat_of(player)) == 0
+}
+
+test "somebody who is 64 KB behind as they take or leave a seat stays, and misses no key"
+    with Shared = new(3, 3m) {
+  action = each("joins", "takes the last seat", "rejoins at another table", "leaves")
+  (delivery, shown) = shared_state.change(Shared, (club, tx) => {
+    ann = club.connect(edit tx)
+    bob = club.connect(edit tx)
+    club.open(edit tx, bob, "home", "den", none)
+    club.join(edit tx, bob, "bob")
+    key = Guess((club.collect(bob).text.cut_text("type: rejoin ").1 else "").lines()[0])
+    if action == "leaves" { club.join(edit tx, ann, "ann") }
+    if action == "takes the last seat" {
+      for size in 1..=7 { club.join(edit tx, club.connect(edit tx), "e".repeat(size)) }
+    }
+
+    club.outboxes.tell_all(edit tx, Set.of([ann]), [], "x".repeat(70_000))
+    match action {
+      "leaves" => club.leave(edit tx, ann)
+      "rejoins at another table" => club.rejoin(edit tx, ann, key)
+      else => club.join(edit tx, ann, "ann")
+    }
+
+    backlog = club.collect(ann)
+    club.go(edit tx, ann, club.places.at(ann))
+    (backlog, club.collect(ann).text)
+  })
+
+  expect not delivery.is_last and delivery.text.ends_with("You missed some news.\n{shown}")
+  expect delivery.text.contains("type: rejoin ") == (action != "rejoins at another table")
 }

@@ -645,7 +645,7 @@ test "a player who stops reading delays nobody else" with scenarios {
     expect send("ann", "pass\n").ends_with("bob to move.\n")
     expect send("bob", "owl a1 up\n").ends_with("cy to move.\n")
     wait(100s)
-    expect receive("bob") == "cy has lost the connection.\n"
+    expect receive("bob") == ""
     wait(81s)
     expect receive("bob").ends_with("ann to move.\n")
   })
@@ -1368,6 +1368,7 @@ test "a flood of remarks can't push out a player whose link has stalled" with sc
 }
 
 const joins_and_leaves = "join {"e".repeat(16)}\nleave\n".repeat(5)
+const long_questions = "help\n".repeat(150)  // The answers are more than the network will hold.
 const missed = "You missed some news.\n"
 
 // Every half second, each of these connections sends its own text and reads all that it has been
@@ -1453,14 +1454,64 @@ test "however a player's link comes to be full, they may leave it unread for an 
     eve = connect_from("eve", 2, "")
     _ = ask(eve[1], each("", "join eve\nstart\n"))
     match each("replies", "replies that are slowed", "remarks") {
-      "replies" => _ = Net.write(ann[0], "help\n".repeat(150))
-      "replies that are slowed" => _ = Net.write(ann[0], "\n".repeat(200) + "help\n".repeat(150))
+      "replies" => _ = Net.write(ann[0], long_questions)
+      "replies that are slowed" => _ = Net.write(ann[0], "\n".repeat(200) + long_questions)
       else => flood(1m, eve, [longest_remark.repeat(5)], ann[0], 0)
     }
 
     wait(1h)
     _ = backlog_of(ann[0])
     expect ask(ann[0], "join ann\n") == "No: you already have a seat.\n"
+  })
+}
+
+test "somebody who has no seat, or has lost it, is dropped after a minute without reading"
+    with scenarios {
+  with_server(["--turn-time", "2h"], () => {
+    rejoin = join_for_key("ann")
+    _ = send("bob", "join bob\nstart\n")
+    way_out = each("never sat", "game ends", "seat is taken over")
+    way_in = if way_out == "never sat" { "" } else { rejoin }
+    stalled = connect_from("home", 1, "{way_in}{long_questions}quit\n")
+    if way_out != "never sat" {
+      wait(5m)
+      _ = if way_out == "game ends" { send("bob", "leave\n") } else { send("ann again", rejoin) }
+    }
+
+    is_in_time = each(true, false)
+    wait(if is_in_time { 55s } else { 62s })
+    expect backlog_of(stalled[0]).ends_with("Goodbye.\n") == is_in_time
+  })
+}
+
+test "a player who isn't reading can still lose their connection" with scenarios {
+  with_server(() => {
+    var ann = connect_from("home", 1, "join ann\n{long_questions}")
+    wait(5m)
+    catch_up(["bob"])
+    _ = ann.pop()
+    expect receive("bob") == "ann leaves. {no_seats}"
+  })
+}
+
+test "a line that a player finishes while they aren't reading isn't late" with scenarios {
+  with_server(() => {
+    ann = connect_from("home", 1, "join ann\ncheck c")
+    eve = connect_from("eve", 1, "")
+    flood(1m, eve, [longest_remark.repeat(5)], ann[0], 0)
+    _ = Net.write(ann[0], "at\n")
+    wait(20m)
+    expect backlog_of(ann[0]).contains(listed)
+  })
+}
+
+test "a player who isn't reading doesn't hold up a shutdown" with scenarios {
+  with_server(() => {
+    _ann = connect_from("home", 1, "join ann\n{long_questions}")
+    since = checkpoint()
+    send_sigterm()
+    expect since.exit_codes() == [0]
+    expect checkpoint().at - since.at < 5000
   })
 }
 

@@ -3,7 +3,7 @@
 import shared_state { Queue, Table, Tx, Visitor }
 import tasks
 
-const max_backlog = 64 << 10  // A client that falls further behind than this is disconnected.
+const max_backlog = 64 << 10  // of news, and as much again of remarks
 const output_added = tasks.Notify.new()
 
 // Stands for one connection, and is never used again.
@@ -13,10 +13,14 @@ pub type Client = distinct Int
 // frozen messages keeps that cheap, however many others have fallen behind.
 data Outbox {
   messages: Queue<Frozen<Text>> = Queue(),
-  bytes: Int = 0,  // not counting remarks
+  news_bytes: Int = 0,
   remark_bytes: Int = 0,
-  is_last: Bool = false,
+  has_missed_news: Bool = false,
+  goodbye: Text? = none,
 }
+
+// Decides what becomes of a message if its client is too far behind.
+type Kind = reply | remark | news_for_player | news_for_watcher
 
 // If `is_last` is set, the connection ends once the text is sent.
 pub data Delivery { text: Text, is_last: Bool = false }
@@ -48,10 +52,14 @@ pub spec fn Outboxes.endangers_nobody(self, before: Outboxes) -> Bool {
   every client: Client {
     if before.boxes.get(client) is some(was) {
       @boxes.get(client) is some(outbox)
-        and outbox.is_last == was.is_last
-        and outbox.bytes == was.bytes
+        and outbox.goodbye == was.goodbye
+        and outbox.news_bytes == was.news_bytes
     }
   }
+}
+
+pub spec fn Outboxes.cuts_off(self, before: Outboxes, client: Client) -> Bool {
+  @is_dismissed(client) and not before.is_dismissed(client)
 }
 
 pub fn Outboxes.new() -> Outboxes { Outboxes {} }
@@ -77,65 +85,75 @@ pub fn Outboxes.open(edit self) -> Client {
 pub fn Outboxes.close(edit self, client: Client) { @boxes.remove(client) }
 
 pub fn Outboxes.has_output(self, client: Client) -> Bool {
-  not @boxes.at(client).messages.is_empty()
+  outbox = @boxes.at(client)
+  not outbox.messages.is_empty() or outbox.goodbye is not none
 }
+
+pub fn Outboxes.has_missed_news(self, client: Client) -> Bool { @boxes.at(client).has_missed_news }
 
 // Says that this client has been told goodbye, though its connection may not have ended yet.
 pub fn Outboxes.is_dismissed(self, client: Client) -> Bool {
-  @boxes.get(client) is some(outbox) and outbox.is_last
+  @boxes.get(client) is some(outbox) and outbox.goodbye is not none
 }
 
-pub fn Outboxes.collect(edit self, client: Client) -> Delivery {
+// Empties the outbox. The recap comes after all that was in it, except a goodbye.
+pub fn Outboxes.collect(edit self, client: Client, recap: Str = "") -> Delivery {
   claim @differ_only_for(old self, client)
   claim result.is_last == (old self).is_dismissed(client)
 
   var outbox = replace(edit @boxes.at_to_edit(client), Outbox {}), text = ""
   while outbox.messages.pop_front() is some(message) { text.add(message) }
-  Delivery { text, is_last: outbox.is_last }
+  text.add(recap)
+  if outbox.goodbye is some(goodbye) { text.add(goodbye) }
+  Delivery { text, is_last: outbox.goodbye is not none }
 }
 
-// Only the backlog counts toward the limit, so that one long reply doesn't end a connection.
-fn Outboxes.post(
-  edit self,
-  edit tx: Tx,
-  client: Client,
-  message: Frozen<Text>,
-  is_remark: Bool = false,
-) {
-  if @boxes.at(client).is_last { return }
+fn Outboxes.post(edit self, edit tx: Tx, client: Client, message: Frozen<Text>, kind: Kind) {
+  if @boxes.at(client).goodbye is not none { return }
   edit outbox = @boxes.at_to_edit(client)
-  if is_remark {
-    // A client that's too far behind misses the remark. If it were disconnected instead, anybody
-    // could talk a player on a slow link out of their seat.
-    if outbox.remark_bytes > max_backlog { return }
-    outbox.remark_bytes += message.size
-    outbox.messages.push_back(message)
-  } else {
-    outbox.is_last = outbox.bytes > max_backlog
-    sent = if outbox.is_last {
-      Frozen.of(Text("You fell too far behind. Goodbye.\n"))
-    } else {
-      message
+  match kind {
+    // Replies can't pile up, since a client's next line isn't read until they're collected.
+    :reply => outbox.messages.push_back(message)
+    :remark if outbox.remark_bytes > max_backlog => return
+    :remark => {
+      outbox.remark_bytes += message.size
+      outbox.messages.push_back(message)
     }
-
-    outbox.bytes += sent.size
-    outbox.messages.push_back(sent)
+    :news_for_player | :news_for_watcher if outbox.news_bytes <= max_backlog => {
+      outbox.news_bytes += message.size
+      outbox.messages.push_back(message)
+    }
+    :news_for_player => outbox.has_missed_news = true
+    :news_for_watcher => outbox.goodbye = "You fell too far behind. Goodbye.\n"
   }
 
   tx.wake_all(wake_key(client))
 }
 
+// Sends a reply to the client's own command, which is never missed.
 pub fn Outboxes.tell(edit self, edit tx: Tx, client: Client, take text: Text) {
-  claim @differ_only_for(old self, client)
+  claim @differ_only_for(old self, client) and @endangers_nobody(old self)
 
-  @post(edit tx, client, Frozen.of(text))
+  @post(edit tx, client, Frozen.of(text), :reply)
 }
 
-pub fn Outboxes.tell_all(edit self, edit tx: Tx, clients: Set<Client>, take text: Text) {
+// Sends news. If a client is too far behind, one of the `players` misses it, and any other is cut
+// off.
+pub fn Outboxes.tell_all(
+  edit self,
+  edit tx: Tx,
+  clients: Set<Client>,
+  players: [Client],
+  take text: Text,
+) {
   claim @differ_only_among(old self, clients)
+  claim every player in players { not @cuts_off(old self, player) }
 
   message = Frozen.of(text)
-  for client in clients { @post(edit tx, client, message) }
+  for client in clients {
+    kind: Kind = if players.has(client) { :news_for_player } else { :news_for_watcher }
+    @post(edit tx, client, message, kind)
+  }
 }
 
 pub fn Outboxes.pass_on_remark(edit self, edit tx: Tx, clients: Set<Client>, take line: Text) {
@@ -143,13 +161,14 @@ pub fn Outboxes.pass_on_remark(edit self, edit tx: Tx, clients: Set<Client>, tak
   claim @endangers_nobody(old self)
 
   message = Frozen.of(line)
-  for client in clients { @post(edit tx, client, message, is_remark: true) }
+  for client in clients { @post(edit tx, client, message, :remark) }
 }
 
 // Sends this, and then ends the connection.
 pub fn Outboxes.dismiss(edit self, edit tx: Tx, client: Client, text: Str) {
   claim @is_dismissed(client) and @differ_only_for(old self, client)
 
-  @tell(edit tx, client, text)
-  @boxes.at_to_edit(client).is_last = true
+  if @boxes.at(client).goodbye is not none { return }
+  @boxes.at_to_edit(client).goodbye = text
+  tx.wake_all(wake_key(client))
 }

@@ -1,15 +1,27 @@
-test "a client that falls far behind is cut off, and the others miss nothing" {
+test "a watcher who falls far behind is cut off, and the others miss nothing" {
   var outboxes = Outboxes.new(), tx = Tx.for_test()
   slow = outboxes.open()
   quick = outboxes.open()
   page = "x".repeat(40_000)
   for _ in 0..5 {
-    outboxes.tell_all(edit tx, Set.of([slow, quick]), page)
+    outboxes.tell_all(edit tx, Set.of([slow, quick]), [], page)
     expect outboxes.collect(quick) == Delivery { text: page }
   }
 
   expect outboxes.collect(slow)
     == Delivery { text: "{page}{page}You fell too far behind. Goodbye.\n", is_last: true }
+}
+
+test "a player who falls far behind misses news, but no reply, and a goodbye comes last" {
+  var outboxes = Outboxes.new(), tx = Tx.for_test()
+  player = outboxes.open()
+  page = "x".repeat(40_000)
+  for _ in 0..5 { outboxes.tell_all(edit tx, Set.of([player]), [player], page) }
+  outboxes.tell(edit tx, player, "Reply.")
+  outboxes.dismiss(edit tx, player, "Goodbye.")
+  expect outboxes.has_missed_news(player)
+  expect outboxes.collect(player, recap: "Recap.")
+    == Delivery { text: "{page}{page}Reply.Recap.Goodbye.", is_last: true }
 }
 
 test "one long reply isn't a backlog" {

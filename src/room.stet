@@ -164,6 +164,13 @@ pub spec fn Room.spares_others(self, before: Room, client: Client) -> Bool {
     or every seat in before.seats { seat.client == client or @seats.has(seat) }
 }
 
+// Says that nobody who had a seat in `was`, or has one now, has been cut off.
+spec fn Room.keeps_players(self, was: Room, before: Outboxes, after: Outboxes) -> Bool {
+  every client: Client {
+    if after.cuts_off(before, client) { not was.seats_client(client) and not @seats_client(client) }
+  }
+}
+
 pub spec fn Room.goes_on_from(self, before: Room) -> Bool {
   if before.game is some(was) and was.ending() is none {
     @game is some(game) and (identical(game, was) or game.steps_left() < was.steps_left())
@@ -260,12 +267,14 @@ pub fn Room.summary(self) -> Text {
   "{verb} {names.join(", ")}"
 }
 
-fn Room.announce(self, edit outboxes: Outboxes, edit tx: Tx, text: Str) {
-  claim any Outboxes.tell_all(_, _, clients, told) returned _ {
+// Somebody who is taking or leaving a seat is a player too, so pass that seat in `changing`.
+fn Room.announce(self, edit outboxes: Outboxes, edit tx: Tx, text: Str, changing: [Seat] = []) {
+  claim any Outboxes.tell_all(_, _, clients, _, told) returned _ {
     identical(clients, @present) and told == text
   }
 
-  outboxes.tell_all(edit tx, @present, text)
+  players = @seats.filter_map(seat => seat.client) + changing.filter_map(seat => seat.client)
+  outboxes.tell_all(edit tx, @present, players, text)
 }
 
 pub fn Room.say(self, edit outboxes: Outboxes, edit tx: Tx, client: Client, remark: Remark) {
@@ -309,6 +318,7 @@ pub fn Room.see_off(edit self, client: Client) {
 // During a game, the seat is kept for its player, whose clock goes on running.
 pub fn Room.disconnect(edit self, edit outboxes: Outboxes, edit tx: Tx, client: Client) {
   claim outboxes.differ_only_among(old outboxes, @present)
+  claim @keeps_players(self, old outboxes, outboxes)
   claim @spares_others(old self, client)
   claim every seat in @seats { seat.client != client }
   claim if (old self).is_playing() {
@@ -324,6 +334,7 @@ pub fn Room.disconnect(edit self, edit outboxes: Outboxes, edit tx: Tx, client: 
 pub fn Room.join(edit self, edit outboxes: Outboxes, edit tx: Tx, client: Client, name: Name) {
   proved require @present.has(client)
   claim outboxes.differ_only_among(old outboxes, @present)
+  claim @keeps_players(old self, old outboxes, outboxes)
   claim succeeds
     == (not (old self).is_playing()
       and every seat in old @seats { seat.client != client and seat.name != name })
@@ -361,6 +372,7 @@ pub fn Room.join(edit self, edit outboxes: Outboxes, edit tx: Tx, client: Client
 pub fn Room.rejoin(edit self, edit outboxes: Outboxes, edit tx: Tx, client: Client, guess: Guess) {
   proved require @present.has(client)
   claim outboxes.differ_only_among(old outboxes, @present)
+  claim @keeps_players(self, old outboxes, outboxes)
   claim fails == any seat in old @seats { seat.client == client }
 
   // A seat changes hands only for its own key, and then only its connection changes.
@@ -395,6 +407,7 @@ pub fn Room.rejoin(edit self, edit outboxes: Outboxes, edit tx: Tx, client: Clie
 
 pub fn Room.start(edit self, edit outboxes: Outboxes, edit tx: Tx, client: Client) {
   claim outboxes.differ_only_among(old outboxes, @present)
+  claim @keeps_players(old self, old outboxes, outboxes)
   claim succeeds
     == (not (old self).is_playing()
       and (old @seats).size >= min_players
@@ -429,6 +442,7 @@ pub fn Room.play(
   move: Move,
 ) {
   claim outboxes.differ_only_among(old outboxes, @present)
+  claim @keeps_players(old self, old outboxes, outboxes)
 
   // Only the connection that holds the seat whose turn it is can move.
   claim if succeeds {
@@ -475,6 +489,7 @@ fn after_move(game: Game, list: WordList, move: Move) -> Game {
 // A turn that has run out counts as a pass. A player who misses two in a row is out.
 pub fn Room.enforce_deadline(edit self, edit outboxes: Outboxes, edit tx: Tx, now: MonotonicTime) {
   claim outboxes.differ_only_among(old outboxes, @present)
+  claim @keeps_players(old self, old outboxes, outboxes)
 
   // A panic here would come back every second, and the game would stand still.
   claim never panics except [Outboxes.post, shared_state.Table.at, shared_state.Table.put]
@@ -525,6 +540,7 @@ pub fn Room.enforce_deadline(edit self, edit outboxes: Outboxes, edit tx: Tx, no
 
 pub fn Room.leave(edit self, edit outboxes: Outboxes, edit tx: Tx, client: Client) {
   claim outboxes.differ_only_among(old outboxes, @present)
+  claim @keeps_players(old self, old outboxes, outboxes)
   claim succeeds == any seat in old @seats { seat.client == client }
   claim @spares_others(old self, client)
   claim every seat in @seats { seat.client != client }
@@ -550,7 +566,7 @@ fn Room.vacate(edit self, edit outboxes: Outboxes, edit tx: Tx, at: Size) {
     @retire(edit outboxes, edit tx, at, "{@seats[at].name} leaves the game.\n")
   } else {
     seat = @seats.remove(at)
-    @announce(edit outboxes, edit tx, "{seat.name} leaves. {@seating()}")
+    @announce(edit outboxes, edit tx, "{seat.name} leaves. {@seating()}", changing: [seat])
   }
 }
 
@@ -567,7 +583,7 @@ fn Room.retire(edit self, edit outboxes: Outboxes, edit tx: Tx, at: Size, news: 
 
 // Says that a message to everyone at the table ended with this game's board, scores and status.
 spec fn is_shown(game: Game) -> Bool {
-  any Room.announce(_, _, _, text) returned _ { text.ends_with(view.position(game)) }
+  any Room.announce(text: text) returned _ { text.ends_with(view.position(game)) }
 }
 
 // Makes this the room's game, and shows it to everyone here. The seats change along with it, so
@@ -582,14 +598,15 @@ fn Room.publish(
 ) {
   proved require are_separate(seats) and are_among(seats, @present) and seats_match(seats, game)
   claim outboxes.differ_only_among(old outboxes, @present)
+  claim @keeps_players(old self, old outboxes, outboxes)
   claim @game is some(kept) and identical(kept, game)
   claim if game.ending() is none { @seats == seats } else { @seats.is_empty() }
   claim is_shown(game)
 
   is_new_turn = @game_in_play()?.turn != game.turn
-  @announce(edit outboxes, edit tx, "{news}{view.position(game)}")
+  @announce(edit outboxes, edit tx, "{news}{view.position(game)}", changing: seats)
   if game.ending() is not none {
-    @announce(edit outboxes, edit tx, "Type join and a name to play again.\n")
+    @announce(edit outboxes, edit tx, "Type join and a name to play again.\n", changing: seats)
     @seats.clear()
     @deadline = none
   } else {

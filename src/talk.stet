@@ -40,6 +40,7 @@ pub const options: listener.Options = listener.Options {
   shutdown_timeout: 4s,
   idle_timeout: forever,  // A client may only watch. TCP keepalive drops a dead one.
   read_timeout: 10m,
+  write_timeout: 1m,  // This is for a client with no seat.
   max_connections: 1000,
   // This counts connections that are closing too, but applies only once 750 are taken.
   max_per_address: share.max_per_key,
@@ -116,9 +117,42 @@ fn next_line(edit connection: listener.Connection, client: Client) -> List<u8>? 
 // Sends what's in the client's outbox. Returns false if the connection has to end.
 fn deliver(edit connection: listener.Connection, client: Client) -> Bool {
   delivery = shared_state.change(Shared, (club, _) => club.collect(client))
-  connection.send(delivery.text)
+  if is_seated(client) and not delivery.is_last {
+    send_to_player(edit connection, client, delivery.text)
+  } else {
+    connection.send(delivery.text)
+  }
+
   connection.mark_idle()
   not delivery.is_last
+}
+
+fn is_seated(client: Client) -> Bool { shared_state.read(Shared, club => club.is_seated(client)) }
+
+// A player may take any time to read, but only for as long as they have their seat.
+fn send_to_player(edit connection: listener.Connection, client: Client, text: Str) {
+  socket = connection.socket
+  connection.write_timeout = forever
+  tasks.cancel_when(
+    () => {
+      connection.send(text)
+      connection.flush()
+    },
+    () => wait_for_stall_without_seat(socket, client),
+  )
+  connection.write_timeout = options.write_timeout
+}
+
+fn wait_for_stall_without_seat(socket: net.ConnId, client: Client) {
+  while is_seated(client) {
+    if tasks.sleep(1s) is not :woke { return }
+  }
+
+  loop {
+    unsent = Net.unacked_bytes(socket)
+    if tasks.sleep(options.write_timeout) is not :woke { return }
+    if Net.unacked_bytes(socket) == unsent { return }
+  }
 }
 
 // Sends the news first, so that a client doesn't fall behind because it's made to wait. Returns
@@ -142,10 +176,7 @@ fn is_remark(line: [u8]) -> Bool {
 // Returns false if the connection has to end.
 fn wait_to_speak(edit connection: listener.Connection, client: Client, address: Str) -> Bool {
   while not rate.spend(remark_pace, address, 1) {
-    if shared_state.read(Shared, club => club.is_seated(client)) {
-      return pause(edit connection, client, seated_remark_delay)
-    }
-
+    if is_seated(client) { return pause(edit connection, client, seated_remark_delay) }
     delay = Duration.from_ms(rate.remaining(remark_pace, address).wait_ms)
     if not pause(edit connection, client, delay) { return false }
   }

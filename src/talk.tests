@@ -102,7 +102,7 @@ test "a player is sent all the news, or else 64 KB of it and their table as it s
   for _ in 0..3 {
     var news = ""
     for _ in 0..[5, 50, 3000][rng.below(3)] {
-      if not shared_state.read(Shared, club => club.is_seated(ann)) { break }
+      if not is_seated(ann) { break }
       at = rng.below(others.size)
       line = match rng.below(1000) {
         0 if may_start => "start"
