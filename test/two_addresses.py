@@ -2,10 +2,13 @@
 # A stranger at a second address can't keep Ann from her seat on the built server. The scenes test
 # that too, but with a stand-in for the way that the real network tells addresses apart. This is in
 # Python because it has to choose the address that a connection comes from.
+import asyncio
 import contextlib
 import os
 import resource
 import socket
+import string
+import struct
 import subprocess
 import sys
 import time
@@ -31,12 +34,14 @@ def ask(client, line, marker):
 
 # Starts a game on a fresh server. Gives Ann's and Bob's connections, and Ann's way back in.
 @contextlib.contextmanager
-def game():
+def game(way_in="go", table="main"):
     command = [os.environ["PROGRAM"], "--listen", f"{HOME}:{PORT}", "--words", "words.txt"]
-    with subprocess.Popen(command, stdout=subprocess.PIPE) as server:
+    with subprocess.Popen(command + ["--turn-time", "10m"], stdout=subprocess.PIPE) as server:
         try:
             server.stdout.readline()
             ann, bob = connect(HOME), connect(HOME)
+            ask(ann, f"{way_in} {table}\n", "You're at")
+            ask(bob, f"go {table}\n", "You're at")
             rejoin = ask(ann, "join ann\n", "sits down").split("type: ")[1].splitlines()[0] + "\n"
             assert "ann to move" in ask(bob, "join bob\nstart\n", "to move")
             yield ann, bob, rejoin
@@ -88,16 +93,77 @@ def flood_remarks():
             assert time.monotonic() - start < 1
 
 
-try:
-    socket.socket().bind((STRANGER, 0))
-    resource.setrlimit(resource.RLIMIT_NOFILE, (2048, resource.getrlimit(resource.RLIMIT_NOFILE)[1]))
-except (OSError, ValueError) as error:
-    with open(os.environ["SKIP_FILE"], "w") as reason:
-        reason.write(f"this needs the address {STRANGER} and 2,048 open files: {error}")
-    sys.exit()
+# The stranger plays at a table of the largest size until only a1 is empty.
+def fill_big_table():
+    players = [connect(STRANGER) for _ in range(4)]
+    ask(players[0], "open big 26\n", "You're at")
+    for player, name in zip(players, "wxyz"):
+        ask(player, f"go big\njoin {name}\n", f"{name} sits down")
+    columns, rows = string.ascii_lowercase[1:], range(2, 27)
+    moves = [f"owl {column}1 down" for column in columns] + [f"owl a{row} right" for row in rows]
+    moves += [f"letter {column}{row} a" for row in rows for column in columns]
+    for turn, line in enumerate(["start"] + moves, start=-1):
+        players[turn % 4].sendall(f"{line}\n".encode())
+        for player in players:
+            assert "to move" in ask(player, "", "to move")
 
-with open("words.txt", "w") as words:
-    words.write("at\ncat\n")
-hold_connections()
-flood_joins()
-flood_remarks()
+
+async def visit(text):
+    loop = asyncio.get_running_loop()
+    with socket.socket() as client:
+        client.setblocking(False)
+        client.setsockopt(socket.SOL_SOCKET, socket.SO_LINGER, struct.pack("ii", 1, 0))  # to reset
+        client.bind((STRANGER, 0))
+        await loop.sock_connect(client, (HOME, PORT))
+        await loop.sock_sendall(client, text)
+        while await loop.sock_recv(client, 1 << 16):
+            await asyncio.sleep(0)
+
+
+# Each worker keeps connecting for a burst of this line, and gives up when its patience runs out.
+def flood_visits(line, workers, patience, seconds):
+    text = ("go big\n" + f"{line}\n" * 198 + "quit\n").encode()
+
+    async def work(end):
+        while time.monotonic() < end:
+            with contextlib.suppress(OSError, asyncio.TimeoutError):
+                await asyncio.wait_for(visit(text), patience)
+
+    def keep_rejoining(rejoin, end):
+        while time.monotonic() < end:
+            with connect(HOME) as ann:
+                reply = ask(ann, rejoin, "ann is back")
+            assert "ann is back" in reply, (line[:20], workers, reply)
+            time.sleep(0.25)
+
+    async def run(rejoin, end):
+        tries = asyncio.to_thread(keep_rejoining, rejoin, end)
+        await asyncio.gather(tries, *[work(end) for _ in range(workers)])
+
+    with game("open", "den") as (ann, _bob, rejoin):
+        ann.close()
+        fill_big_table()
+        asyncio.run(run(rejoin, time.monotonic() + seconds))
+
+
+def prepare():
+    try:
+        socket.socket().bind((STRANGER, 0))
+        _, most = resource.getrlimit(resource.RLIMIT_NOFILE)
+        resource.setrlimit(resource.RLIMIT_NOFILE, (4096, most))
+    except (OSError, ValueError) as error:
+        with open(os.environ["SKIP_FILE"], "w") as reason:
+            reason.write(f"this needs the address {STRANGER} and 4,096 open files: {error}")
+        sys.exit()
+
+    with open("words.txt", "w") as words:
+        words.write("at\ncat\n" + "".join("a" * size + "\n" for size in range(1, 26)))
+
+
+if __name__ == "__main__":
+    prepare()
+    hold_connections()
+    flood_joins()
+    flood_remarks()
+    flood_visits("pass", workers=800, patience=0.1, seconds=12)
+    flood_visits("pass", workers=2500, patience=0.2, seconds=12)
