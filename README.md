@@ -19,9 +19,13 @@ A server keeps its tables and games in memory only. Anyone who can reach the por
 watch at any or take a free seat, and nothing is encrypted.
 
 It takes 1,000 connections, and 400 from any one address, so one stranger can't keep a player from
-rejoining. There are two limits to that. Several addresses together can still fill the server, and
-as few as two will do. And a flooder who shares a player's address can delay or block that player's
-rejoin.
+rejoining. There are three limits to that:
+
+- Several addresses together can still fill the server, and as few as two will do.
+- A flooder who shares a player's address can delay or block that player's rejoin.
+- New connections wait in one line, so a stranger who keeps reconnecting can delay a rejoin by
+  seconds. One who opens them faster than the server can take them, and has more waiting than the
+  system's queue holds (usually 4,096 on Linux), can make a try time out or be reset.
 
 ## Playing
 
@@ -212,7 +216,7 @@ doesn't cover the line that hands a key out, or the one that a player types to u
 
 Random games, with passes, idle turns and leavers, are compared with a plain model of the spec. One
 script plays the largest game on the built server, with a million words, and another floods it from
-a second address, with connections, joins and remarks. A third plays at 100 tables at once, where
-each move has to take under a second.
+a second address, with connections, reconnections, joins and remarks. A third plays at 100 tables at
+once, where each move has to take under a second.
 
 The scripts in slow/ take minutes, so `stet test --scripts` leaves them out. Each says how to run it.

@@ -470,8 +470,9 @@ pub fn Room.play(
 
   claim @spares_others(old self, client)
 
-  var game = copy (@game_in_play() else fail Refusal.no_game)
+  current = @game_in_play() else fail Refusal.no_game
   at = @seat_of(client) else fail Refusal.not_seated
+  var game = copy current  // This is too slow to do for each of a stranger's refused moves.
   paid_before = game.ledger.paid.size
   game.play(list, at, move)
   @seats[at].missed_last_turn = false

@@ -44,6 +44,8 @@ pub const options: listener.Options = listener.Options {
   max_connections: 1000,
   // This counts connections that are closing too, but applies only once 750 are taken.
   max_per_address: share.max_per_key,
+  // Otherwise one address that keeps reconnecting gets late callers turned away, from any address.
+  accept_queue_timeout: forever,
   files_per_connection: 0,
   memory_per_connection: 256 << 10,
   limits: tasks.Limits { cpu: :per_slice(10s), memory: 16 << 20 },
