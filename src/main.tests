@@ -1230,6 +1230,23 @@ test "only its speaker hears of a remark that's empty, too long or not plain" wi
   })
 }
 
+test "a long remark is refused, and only a line of over 4,096 bytes costs a seat" with scenarios {
+  with_server(() => {
+    _ = send("ann", "join ann\n")
+    catch_up(["bob"])
+    for size in [253, 4092] {
+      expect send("ann", "say {"x".repeat(size)}\n")
+        == "No: a remark is up to 200 characters of plain ASCII.\n"
+    }
+
+    expect receive("bob") == ""
+    expect send("ann", "check at{" ".repeat(300)}\n") == "AT is in the word list.\n"
+    expect_heard("ann", "say still here\n", "ann says: still here\n", ["ann", "bob"])
+    expect send("ann", "say {"x".repeat(4093)}\n") == "That line is too long. Goodbye.\n"
+    expect receive("bob") == "ann leaves. {no_seats}"
+  })
+}
+
 // Ann says something once a second. This news has to reach her and Bob within four.
 fn think_aloud_until(news: Str) {
   start = checkpoint()
