@@ -79,6 +79,24 @@ test "a line that's too long ends the connection" with scenarios {
   })
 }
 
+test "any line of up to 4,096 bytes gets the answer that a short one does" with scenarios {
+  set_time_limit(120s)
+  with_server(() => {
+    _ = send("ann", "join ann\n")
+    size = each(257, 1000, 4095, 4096)
+    ending = each("\n", "\r\n")
+    for start in ["", "say ", "join ", "go ", "open den ", "letter a1 ", "rejoin ", "tables "] {
+      for filler in [" ", "x", "9", "\u{1b}", "x "] {
+        line = start + filler.repeat(size)
+        short = send("ann", line[..250] + ending)
+        expect send("ann", line[..size / 2]) + send("ann", line[size / 2..size] + ending) == short
+      }
+    }
+
+    expect send("ann", "join ann\n") == "No: you already have a seat.\n"
+  })
+}
+
 test "a client may watch for hours, but not stop partway through a line" with scenarios {
   with_server(() => {
     catch_up(["watcher", "ann"])
