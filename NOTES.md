@@ -77,7 +77,7 @@ Those about a game hold at each table.
   A remark that's empty, too long or not plain ASCII is refused, and only its speaker is told.
 - A player who is out, or whose game has ended, has no seat, and so talks as "A watcher".
 - A game mustn't get noticeably slower because others are on.
-- A refused command gets a line that begins with "No:". A wrong key, or a line of over 256 bytes,
+- A refused command gets a line that begins with "No:". A wrong key, or a line of over 4,096 bytes,
   ends the connection.
 - A connection whose first line looks like a browser's request is closed, even if that line is a
   remark, as `say hello HTTP/1.1` is.

@@ -14,7 +14,7 @@ from two_addresses import flood_visits, prepare
 
 LINES = [
     "letter a1 a", "board", "owls", "paid", "help", "tables", "go big", "open attic 26", "start",
-    "leave", "join eve", "rejoin 0", "say hoot", "check cat", "a " * 128, "",
+    "leave", "join eve", "rejoin 0", "say hoot", "check cat", "a " * 2048, "",
 ]
 
 with tempfile.TemporaryDirectory() as folder:

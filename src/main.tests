@@ -73,7 +73,7 @@ test "a word can be looked up in the host's list" with scenarios {
 test "a line that's too long ends the connection" with scenarios {
   with_server(() => {
     catch_up(["ann"])
-    reply = write_bytes("ann", "{"a".repeat(300)}\ncheck cat\n", 1s)
+    reply = write_bytes("ann", "{"a".repeat(4097)}\ncheck cat\n", 1s)
     expect reply.bytes() == "That line is too long. Goodbye.\n"
     expect reply.is_closed()
   })
@@ -132,8 +132,11 @@ test "a typing mistake gets advice, and quit ends the connection" with scenarios
 test "a browser's request can't take a seat" with scenarios {
   with_server(() => {
     catch_up(["ann", "browser"])
-    path = each("", "a".repeat(1000))
-    expect write_bytes("browser", "POST /{path} HTTP/1.1\r\n\r\njoin eve\n", 1s).is_closed()
+    path = "a".repeat(each(0, 1000, 4000, 5000))
+    request = "POST /{path} HTTP/1.1\r\n\r\njoin eve\n"
+    split = each(0, path.size / 2)
+    _ = send("browser", request[..split])
+    expect write_bytes("browser", request[split..], 1s).is_closed()
     expect receive("ann") == ""
   })
 }
@@ -793,7 +796,7 @@ test "however one address holds its connections, a player at another gets back i
     _ = send("bob", "join bob\nstart\n")
 
     // The last three end the connection, which then lingers for as long as it goes on sending.
-    text = each("", "check c", "join eve\n".repeat(3), "quit\n", "rejoin 0\n", "a".repeat(300))
+    text = each("", "check c", "join eve\n".repeat(3), "quit\n", "rejoin 0\n", "a".repeat(4097))
     held = connect_from("eve", 1100, text)
     for _ in 0..2 {
       for socket in held { _ = Net.write(socket, "a") }
@@ -1244,7 +1247,7 @@ test "only its speaker hears of a remark that's empty, too long or not plain" wi
 
     longest = "x".repeat(200)
     expect_heard("ann", "say {longest}\n", "ann says: {longest}\n", ["ann", "bob"])
-    expect send("bob", "say {"x".repeat(253)}\n") == "That line is too long. Goodbye.\n"
+    expect send("bob", "say {"x".repeat(4093)}\n") == "That line is too long. Goodbye.\n"
   })
 }
 

@@ -15,7 +15,7 @@ import ./room { Room }
 import ./view
 import ./words { WordList }
 
-const max_line_size = 256
+const max_line_size = 4096
 
 // Many commands are announced to everyone, so a flood of them would overflow other people's
 // outboxes.
