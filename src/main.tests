@@ -1268,6 +1268,25 @@ test "a long remark is refused, and only a line of over 4,096 bytes costs a seat
   })
 }
 
+test "a remark can't be padded so that its end looks like the server's line" with scenarios {
+  with_server(() => {
+    _ = send("ann", "join ann\n")
+    catch_up(["bob"])
+    for text in ["hi{" ".repeat(62)}Game over: everyone passed. bob wins.", "a     b"] {
+      expect send("bob", "say {text}\n")
+        == "No: a remark can't have more than four spaces in a row.\n"
+    }
+
+    expect send("bob", "say a{" ".repeat(200)}b\n")
+      == "No: a remark is up to 200 characters of plain ASCII.\n"
+    expect receive("ann") == ""
+
+    margin = " ".repeat(10)
+    expect_heard("bob", "say a    b\n", "A watcher says: a    b\n", ["ann", "bob"])
+    expect_heard("bob", "say{margin}hi{margin}\n", "A watcher says: hi\n", ["ann", "bob"])
+  })
+}
+
 // Ann says something once a second. This news has to reach her and Bob within four.
 fn think_aloud_until(news: Str) {
   start = checkpoint()
