@@ -61,6 +61,23 @@ test "a remark may hold any printable ASCII, and no other byte" {
   }
 }
 
+test "a remark is refused just when one of its gaps has over four spaces" {
+  gaps = [each(0..=6), each(0..=6), each(0, 4, 5, 180)]
+  remark = "a" + gaps.map(gap => "{" ".repeat(gap)}b").join("")
+  line = "say {" ".repeat(each(0, 9))}{remark}{" ".repeat(each(0, 9))}"
+  if gaps.all(gap => gap <= 4) {
+    expect parse(line) == :say(remark)
+  } else {
+    expect parse(line) fails Mistake {
+      advice: "a remark can't have more than four spaces in a row.",
+    }
+  }
+
+  expect parse("{line}é") fails Mistake {
+    advice: "a remark is up to 200 characters of plain ASCII.",
+  }
+}
+
 test "a command with a part missing is answered with an example" {
   expect parse("owl c4") fails Mistake {
     advice: "give a square and a direction, as in: owl d4 left",
