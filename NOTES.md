@@ -74,7 +74,8 @@ Those about a game hold at each table.
 - A table counts against the address that opened it until it closes, even if its opener has gone.
   For both limits on tables, the one that you'd be leaving still counts.
 - The white space that's cut from a remark's ends is spaces, tabs, carriage returns and form feeds.
-  A remark that's empty, too long or not plain ASCII is refused, and only its speaker is told.
+  A remark that's empty, too long, not plain ASCII or padded is refused for the first of those
+  reasons, and only its speaker is told.
 - A player who is out, or whose game has ended, has no seat, and so talks as "A watcher".
 - A game mustn't get noticeably slower because others are on.
 - A refused command gets a line that begins with "No:". A wrong key, or a line of over 4,096 bytes,

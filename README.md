@@ -78,9 +78,12 @@ besides `main`, and 40 of those may have been opened from one address.
 ## Talking
 
 `say good game` sends `ann says: good game` to everyone at your table. If you have no seat, the
-speaker is `A watcher`. A remark may have up to 200 characters of printable ASCII. You can talk at
-any time, and it isn't a move, so your clock keeps running. Remarks aren't logged, or shown to
-somebody who comes later.
+speaker is `A watcher`. A remark may have up to 200 characters of printable ASCII, with at most
+four spaces in a row. You can talk at any time, and it isn't a move, so your clock keeps running.
+Remarks aren't logged, or shown to somebody who comes later.
+
+The server can't know a screen's width, so a long remark can still wrap, and its end may then look
+like a line of the server's.
 
 Talk mustn't push a player out. So remarks from one address are slowed to 10 a second after a burst
 of 100, though a seated player's waits only half a second. Somebody who is 64 KB behind on remarks
@@ -180,6 +183,7 @@ Talk:
 - A remark is one line of printable ASCII, under the name of the seat that its speaker holds, or
   `A watcher` if they hold none. It's addressed to everyone at the speaker's table, and sent to
   nobody else. That it arrives, and is what was typed, is only tested.
+- No remark that's passed on has five spaces in a row.
 - A remark changes no seat, game or clock at any table.
 - A remark isn't counted in the 64 KB of unsent news at which a player misses news and a watcher is
   cut off. It can still hold up the news behind it, which is counted.

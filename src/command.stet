@@ -11,8 +11,11 @@ const max_remark_size = 200
 pub type Name = Text where 1 <= it.size <= max_name_size and words.is_spellable(it)
 
 // With a control code, a remark could start a new line, or wipe out its speaker's name.
-pub type Remark = Text
+pub type PlainLine = Text
   where 1 <= it.size <= max_remark_size and it.bytes.all(byte => byte is ' '..='~')
+
+// With a run of spaces, it could start one on a screen that wraps.
+pub type Remark = PlainLine where not it.contains("     ")
 
 pub type Command =
   | join(Name)
@@ -142,6 +145,8 @@ fn parse_side(text: Str) -> Side {
 }
 
 fn parse_remark(typed: [u8]) -> Remark {
-  Remark.of(typed.utf8_lossy())
+  text = PlainLine.of(typed.utf8_lossy())
     else fail Mistake { advice: "a remark is up to {max_remark_size} characters of plain ASCII." }
+  Remark.of(text)
+    else fail Mistake { advice: "a remark can't have more than four spaces in a row." }
 }
