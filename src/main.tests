@@ -161,6 +161,22 @@ test "everyone sees who sits down and who leaves" with scenarios {
   })
 }
 
+test "a player can't be called nobody or everyone, but a table can" with scenarios {
+  with_server(() => {
+    catch_up(["ann", "bob"])
+    confusing = "No: that name would be confusing. Choose another.\n"
+    for name in ["nobody", "EveryOne"] { expect send("ann", "join {name}\n") == confusing }
+    expect receive("bob") == ""
+    expect send("ann", "join nobodyelse\n").contains("nobodyelse sits down.")
+    expect send("ann", "join nobody\n") == confusing
+
+    _ = send("cy", "join cy\nstart\n")
+    catch_up(["bob"])
+    expect send("bob", "join everyone\n") == confusing
+    expect send("bob", "open nobody\n") == "You're at nobody.\n{no_seats}"
+  })
+}
+
 test "of the clients that ask for one name at once, just one gets it" with scenarios {
   with_server(() => {
     replies = simulate(only: [], () => tasks.map_index(3, i => send("client-{i}", "join ann\n")))
