@@ -38,6 +38,9 @@ pub type Room {
 }
   claim are_separate(@seats)
 
+  // No player's name makes the news read wrongly, as "nobody wins" would.
+  claim every seat in @seats { seat.name != "nobody" and seat.name != "everyone" }
+
   // Nobody plays from another table, and a command at this one brings or removes nobody.
   claim are_among(@seats, @present)
   claim every method except [admit, see_off] { identical(@present, old @present) }
