@@ -52,6 +52,8 @@ Those about a game hold at each table.
 - When a game ends, all its seats are freed. Its board can be looked at until the next one starts.
 - A player's or a table's name is 1 to 16 letters. A player's need only be free at that table. Case
   doesn't matter in names, commands or the word list.
+- Joining as `nobody` or `everyone` is refused ahead of any other reason. A table may have either
+  name.
 - An entry in the word list with anything but the letters A to Z is skipped, and the log says how
   many were. Every other entry counts, even a single letter. A list with no usable word is refused.
 - An owl can be turned to any of the three other directions in one move.

@@ -29,7 +29,8 @@ rejoining. There are three limits to that:
 
 ## Playing
 
-Connect with any line-by-line client, such as `nc 127.0.0.1 7777`. `help` lists the commands.
+Connect with any line-by-line client, such as `nc 127.0.0.1 7777`. `help` lists the commands. A
+player can't be called `nobody` or `everyone`.
 
 | Ann types | Bob types |
 |-|-|
@@ -134,7 +135,8 @@ Seats:
 
 - Between games, any connection without a seat can take one under a name that's free at its table,
   and any seated player can start once there are two. No name has two seats at one table, and no
-  connection has two anywhere.
+  connection has two anywhere. No seat is named `nobody` or `everyone`. That other capitals are
+  refused too is only tested.
 - During a game, the seats match the players, in order. One who is out has no seat to come back to.
 - A seat passes to another connection only for its key, and that key always works from a connection
   with no seat, at any table.

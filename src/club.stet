@@ -1,7 +1,7 @@
 // The state that all connections share: the tables, who is at which, and the outboxes. A change
 // runs on a draft, so one that's refused or panics leaves no trace.
 import shared_state { SharedState, Table, Tx, Visitor }
-import ./command { Name, Remark }
+import ./command { Name, PlayerName, Remark }
 import ./game { Move }
 import ./grid { Side }
 import ./outboxes { Client, Delivery, Outboxes }
@@ -305,7 +305,7 @@ pub fn Club.go(edit self, edit tx: Tx, client: Client, name: Name) {
   @outboxes.tell(edit tx, client, @surroundings(client))
 }
 
-pub fn Club.join(edit self, edit tx: Tx, client: Client, name: Name) {
+pub fn Club.join(edit self, edit tx: Tx, client: Client, name: PlayerName) {
   @rooms.at_to_edit(@places.at(client)).join(edit @outboxes, edit tx, client, name)
 }
 

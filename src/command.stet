@@ -10,6 +10,9 @@ const max_remark_size = 200
 // Everyone is shown a name, so it mustn't be able to pass for a message or hold a control code.
 pub type Name = Text where 1 <= it.size <= max_name_size and words.is_spellable(it)
 
+// These would make the news read wrongly, as in "nobody wins".
+pub type PlayerName = Name where it != "nobody" and it != "everyone"
+
 // With a control code, a remark could start a new line, or wipe out its speaker's name.
 pub type PlainLine = Text
   where 1 <= it.size <= max_remark_size and it.bytes.all(byte => byte is ' '..='~')
@@ -18,7 +21,7 @@ pub type PlainLine = Text
 pub type Remark = PlainLine where not it.contains("     ")
 
 pub type Command =
-  | join(Name)
+  | join(PlayerName)
   | rejoin(Guess)
   | start
   | move(Move)
@@ -82,7 +85,7 @@ pub fn parse(line: [u8]) -> Command fails Mistake {
     ["owl", square, facing] => :move(:owl(parse_square(square), parse_facing(facing)))
     ["turn", square, facing] => :move(:turn(parse_square(square), parse_facing(facing)))
     ["pass"] => :move(:pass)
-    ["join", name] => :join(parse_name(name))
+    ["join", name] => :join(parse_player_name(name))
     ["rejoin", key] => :rejoin(Guess(key))
     ["start"] => :start
     ["leave"] => :leave
@@ -137,6 +140,11 @@ fn parse_facing(text: Str) -> Facing {
 
 fn parse_name(text: Str) -> Name {
   Name.of(text) else fail Mistake { advice: "a name is 1 to {max_name_size} letters, from A to Z." }
+}
+
+fn parse_player_name(text: Str) -> PlayerName {
+  PlayerName.of(parse_name(text))
+    else fail Mistake { advice: "that name would be confusing. Choose another." }
 }
 
 fn parse_side(text: Str) -> Side {

@@ -1,6 +1,6 @@
 // What players call a table: who is at it, who has a seat, the game and its clock.
 import shared_state { Tx }
-import ./command { Name, Remark }
+import ./command { Name, PlayerName, Remark }
 import ./game { Game, Move, is_retired, is_skipped, max_players, min_players }
 import ./grid { Side }
 import ./outboxes { Client, Outboxes }
@@ -9,7 +9,7 @@ import ./view
 import ./words { WordList }
 
 data Seat {
-  name: Name,
+  name: PlayerName,
   // The connection that plays from here, unless it has dropped or the player is out.
   client: Client?,
   // Lets the player take the seat from another connection, until they're out.
@@ -337,7 +337,13 @@ pub fn Room.disconnect(edit self, edit outboxes: Outboxes, edit tx: Tx, client: 
   @announce(edit outboxes, edit tx, "{@seats[at].name} has lost the connection.\n")
 }
 
-pub fn Room.join(edit self, edit outboxes: Outboxes, edit tx: Tx, client: Client, name: Name) {
+pub fn Room.join(
+  edit self,
+  edit outboxes: Outboxes,
+  edit tx: Tx,
+  client: Client,
+  name: PlayerName,
+) {
   proved require @present.has(client)
   claim outboxes.differ_only_among(old outboxes, @present)
   claim @keeps_players(old self, old outboxes, outboxes)
