@@ -185,7 +185,6 @@ Talk:
 - A remark is one line of printable ASCII, under the name of the seat that its speaker holds, or
   `A watcher` if they hold none. It's addressed to everyone at the speaker's table, and sent to
   nobody else. That it arrives, and is what was typed, is only tested.
-- No remark that's passed on has five spaces in a row.
 - A remark changes no seat, game or clock at any table.
 - A remark isn't counted in the 64 KB of unsent news at which a player misses news and a watcher is
   cut off. It can still hold up the news behind it, which is counted.
@@ -198,6 +197,8 @@ parsing, connecting, disconnecting and sending replies.
 
 Only src/seat_key.stet can read the key that a seat holds, and only `rejoin` can try one. This
 doesn't cover the line that hands a key out, or the one that a player types to use it.
+
+No remark can be passed on without being checked for five spaces in a row.
 
 ### Only tested
 

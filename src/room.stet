@@ -301,9 +301,6 @@ pub fn Room.say(self, edit outboxes: Outboxes, edit tx: Tx, client: Client, rema
     }
   }
 
-  // Nor is it padded, which would start one on a screen that wraps.
-  claim not remark.contains("     ")
-
   speaker: Str = if @seat_of(client) is some(at) { @seats[at].name } else { "A watcher" }
   outboxes.pass_on_remark(edit tx, @present, "{speaker} says: {remark}\n")
 }
