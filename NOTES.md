@@ -104,6 +104,8 @@ Those about a game hold at each table.
   from the flooder's own address.
 - An address may also make 100 remarks in a burst and then 10 a second, counted apart from its
   seats. The rest wait, with whatever was typed after them, but a seated player's waits only half a
-  second. So a flood can hold up a watcher's remark from the flooder's own address.
+  second.
 - Remarks don't count toward the 64 KB that a connection may fall behind. One that has another 64 KB
   of remarks waiting misses new ones until it catches up, and isn't told.
+- A connection whose lines are being slowed, or whose link is full, may miss the goodbye at
+  shutdown.

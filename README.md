@@ -76,6 +76,12 @@ A table other than `main` closes as soon as nobody is at it and no game is on. A
 have all dropped stays open for them, with its clock running, until it ends. There may be 100 tables
 besides `main`, and 40 of those may have been opened from one address.
 
+Tables are open to anybody, and two limits come with that:
+
+- A stranger can join a waiting player, start and leave, which ends that game and frees its seats.
+- A stranger who stays at tables that others opened keeps those open, and they go on counting
+  against their openers.
+
 ## Talking
 
 `say good game` sends `ann says: good game` to everyone at your table. If you have no seat, the
@@ -88,13 +94,15 @@ like a line of the server's.
 
 Talk mustn't push a player out. So remarks from one address are slowed to 10 a second after a burst
 of 100, though a seated player's waits only half a second. Somebody who is 64 KB behind on remarks
-misses new ones until they catch up, and isn't told.
+misses new ones until they catch up, and isn't told. A flood of remarks can hold up a watcher at the
+flooder's own address, with whatever they type next.
 
 ## Falling behind
 
 While you have a seat, you're never cut off for reading slowly or not at all. At 64 KB behind you
 miss news, but never your key. When you catch up, you're sent `You missed some news.`, and then your
-table as `go` would show it. A watcher is cut off at 64 KB behind, or after a minute without reading.
+table as `go` would show it. A watcher is cut off at 64 KB behind, or after a minute of not
+reading.
 
 Your clock runs as usual. A flood can fill a slow link, and then the news is late there, and what
 you type waits until the link has room.
@@ -226,4 +234,4 @@ script plays the largest game on the built server, with a million words, and ano
 a second address, with connections, reconnections, joins and remarks. A third plays at 100 tables at
 once, where each move has to take under a second.
 
-The scripts in slow/ take minutes, so `stet test --scripts` leaves them out. Each says how to run it.
+The scripts in slow/ take minutes, so `stet test --scripts` skips them. Each says how to run it.
