@@ -4,62 +4,9 @@ import net
 import sim
 import tasks
 import server/scenarios { checkpoint, close, send_sigterm, wait, write_bytes, write_bytes_until }
-
-// A scene gives all its clients one key for their address, whichever machine they're on. This makes
-// the key from the address, as a real network does.
-type KeysByAddress {}
-
-KeysByAddress is Net {
-  forward listen,
-    listen_as,
-    accept,
-    connect,
-    connect_public,
-    read,
-    write,
-    write_pieces,
-    write_counted,
-    read_some,
-    peek,
-    write_some,
-    wait_for_any,
-    wait_for_close,
-    bytes_written,
-    unacked_bytes,
-    cancel_on_close,
-    shutdown,
-    cancel_holder,
-    close,
-    reset_on_close,
-    is_open,
-    keep_open,
-    attach_to_task
-
-  fn peer_key(self, socket: net.Conn) -> net.PeerKey? {
-    endpoint = try Sockets.peer_address(socket)?.endpoint()
-    net.PeerKey.of(endpoint.address, 0, false)
-  }
-}
-
-fn with_server(flags: [Str] = [], scenario: fn()) {
-  scenarios.run(
-    () => with Net = KeysByAddress {} { main() },
-    settings: ["--listen", "0.0.0.0:8090", "--words", "words.txt", "--size", "4"] + flags,
-    files: [("words.txt", "at\ncat\nstop\npots\nnoon\n")],
-    scenario,
-  )
-}
-
-// Sends text on the named connection, which stays open, and returns what arrives within a second.
-fn send(connection: Str, text: Str) -> Text {
-  write_bytes(connection, text, 1s).bytes().utf8_lossy()
-}
-
-fn receive(connection: Str) -> Text { send(connection, "") }
-
-// Connects these clients, or throws away what they've been sent so far.
-fn catch_up(connections: [Str]) {
-  for connection in connections { _ = receive(connection) }
+import ./scenes/support {
+  ask, backlog_of, catch_up, connect_from, join_for_key, listed, longest_remark, no_seats, receive,
+  received_by, received_on, send, start_game, with_server,
 }
 
 test "a word can be looked up in the host's list" with scenarios {
@@ -182,13 +129,6 @@ test "of the clients that ask for one name at once, just one gets it" with scena
     replies = simulate(only: [], () => tasks.map_index(3, i => send("client-{i}", "join ann\n")))
     expect replies.count(reply => reply.contains("No: that name is taken.")) == 2
   })
-}
-
-// Seats these players, each on a connection of the same name, and starts a game.
-fn start_game(names: [Str]) {
-  for name in names { _ = send(name, "join {name}\n") }
-  expect send(names[0], "start\n").ends_with("{names[0]} to move.\n")
-  catch_up(names)
 }
 
 test "a game is played from start to finish, while somebody watches" with scenarios {
@@ -451,12 +391,6 @@ test "the game ends if the only player with an idle turn left leaves or is put o
   })
 }
 
-// Takes a seat, and returns the line that gets it back.
-fn join_for_key(name: Str) -> Text {
-  (_, rest) = send(name, "join {name}\n").cut_text("come back and type: ")
-  "{(rest else panic("no key was sent")).lines()[0]}\n"
-}
-
 test "a player who is cut off keeps their seat, and only their key gets it back" with scenarios {
   with_server(() => {
     catch_up(["bob"])
@@ -688,6 +622,8 @@ test "a player who stops reading delays nobody else" with scenarios {
   })
 }
 
+const full = "The server is full. Try again later.\n"
+
 test "a full server makes room only by dropping somebody who has never typed" with scenarios {
   set_time_limit(120s)
   with_server(() => {
@@ -733,33 +669,6 @@ test "nobody who has typed anything is dropped, however little or slowly" with s
     expect write_bytes("latecomer", "check cat\n", 10s).bytes() == full
     for at in 0..beginnings.size { expect not write_bytes("typist-{at}", "", 1s).is_closed() }
   })
-}
-
-const listed = "CAT is in the word list.\n"
-const full = "The server is full. Try again later.\n"
-
-// The named connections all come from the server's own address. These come from another machine's,
-// one after another, and each sends this text.
-fn connect_from(machine: Str, count: Int, text: Str) -> List<net.Conn> {
-  var sockets = List<net.Conn>()
-  for _ in 0..count {
-    socket = scenarios.host(machine).run_function(() => net.connect("server", 8090))
-    _ = Net.write(socket, text)
-    sockets.push(socket)
-    _ = tasks.sleep(1ms)
-  }
-
-  wait(1s)
-  sockets
-}
-
-// Returns what each of these connections has been sent since it was last asked.
-fn received_by(sockets: [net.Conn]) -> List<Text> { sockets.map(socket => received_on(socket)) }
-
-fn received_on(socket: net.Conn) -> Text {
-  var bytes = List<u8>()
-  _ = Net.read_some(socket, edit bytes, 64 << 10)
-  bytes.utf8_lossy()
 }
 
 // Connects this many watchers, from several addresses. Each has typed a line, and had its answer.
@@ -850,8 +759,6 @@ test "an address over its share is told so, until one of its connections ends" w
     expect received_by(connect_from("club", 1, "check cat\n"))[0].ends_with(listed)
   })
 }
-
-const no_seats = "Nobody has a seat. Type join and a name to take one.\n"
 
 // Ann and Bob start a game at main, and Cy and Di start one at den. Returns Cy's way back in.
 fn start_two_games() -> Text {
@@ -1131,14 +1038,6 @@ test "when a rejoin races the clock that would close its table, just one of them
 
 const no_room = "No: there's no room for another table.\n"
 
-// Returns the answer to a line, on a connection that `connect_from` made.
-fn ask(socket: net.Conn, line: Str) -> Text {
-  _ = received_on(socket)
-  _ = Net.write(socket, line)
-  wait(1s)
-  received_on(socket)
-}
-
 // Each of these connections opens a table, whose name is the machine's and two more letters.
 fn open_tables(machine: Str, count: Int) -> List<net.Conn> {
   sockets = connect_from(machine, count, "")
@@ -1365,8 +1264,6 @@ test "no remark reaches the log, even one that's refused" with scenarios {
   })
 }
 
-const longest_remark = "say {"x".repeat(200)}\n"
-
 test "new connections can't make remarks any faster than one can" with scenarios {
   set_time_limit(120s)
   with_server(() => {
@@ -1453,17 +1350,6 @@ fn flood(time: Duration, eve: [net.Conn], texts: [Text], ann: net.Conn, sip: Int
     _ = tasks.sleep(500ms)
     _ = received_by(eve)
     if sip > 0 { _ = Net.read_some(ann, edit ignored, sip) }
-  }
-}
-
-// Reads until nothing more comes.
-fn backlog_of(socket: net.Conn) -> Text {
-  var text = ""
-  loop {
-    wait(1s)
-    more = received_on(socket)
-    if more.is_empty() { return text }
-    text.add(more)
   }
 }
 
