@@ -5,8 +5,8 @@ import sim
 import tasks
 import server/scenarios { checkpoint, close, send_sigterm, wait, write_bytes, write_bytes_until }
 import ./scenes/support {
-  ask, backlog_of, catch_up, connect_from, join_for_key, listed, longest_remark, no_seats, receive,
-  received_by, received_on, send, start_game, with_server,
+  catch_up, connect_from, join_for_key, listed, longest_remark, no_seats, receive, receive_all,
+  send, start_game, with_server,
 }
 
 test "a word can be looked up in the host's list" with scenarios {
@@ -637,7 +637,7 @@ test "a full server makes room only by dropping somebody who has never typed" wi
     expect receive("silent") == full
     expect write_bytes("latecomer", "check cat\n", 10s).bytes() == full
     expect send("ann", "pass\n").ends_with("bob to move.\n")
-    expect received_by(watchers).all(reply => reply.ends_with("bob to move.\n"))
+    expect receive_all(watchers).all(reply => reply.ends_with("bob to move.\n"))
   })
 }
 
@@ -678,7 +678,7 @@ fn crowd(count: Int) -> List<net.Conn> {
     watchers.append(connect_from("club-{first}", min(count - first, 400), "check cat\n"))
   }
 
-  expect received_by(watchers).all(reply => reply.ends_with(listed))
+  expect receive_all(watchers).all(reply => reply.ends_with(listed))
   watchers
 }
 
@@ -689,7 +689,7 @@ test "a stranger who opens 1,100 connections can't lock a player out" with scena
     _ = send("bob", "join bob\nstart\n")
     close("ann")
     held = connect_from("eve", 1100, "check cat\n")
-    replies = received_by(held)
+    replies = receive_all(held)
     expect replies.count(reply => reply.ends_with(listed)) >= 400
     expect replies.all(reply => reply.ends_with(listed) or reply == full)
 
@@ -742,21 +742,21 @@ test "a club gets its 400 connections beside a stranger, and there's still room"
     if is_stranger_first { held = connect_from("eve", 1100, "check cat\n") }
     club = connect_from("club", 400, "check cat\n")
     if not is_stranger_first { held = connect_from("eve", 1100, "check cat\n") }
-    expect received_by(club).all(reply => reply.ends_with(listed))
-    _ = received_by(held)
+    expect receive_all(club).all(reply => reply.ends_with(listed))
+    _ = receive_all(held)
 
     expect send("newcomer", "check cat\n").ends_with(listed)
-    expect (received_by(club) + received_by(held)).all(reply => reply == "")
+    expect (receive_all(club) + receive_all(held)).all(reply => reply == "")
   })
 }
 
 test "an address over its share is told so, until one of its connections ends" with scenarios {
   with_server(() => {
     var club = connect_from("club", 400, "check cat\n")
-    expect received_by(connect_from("club", 1, each("", "check cat\n"))) == [full]
+    expect receive_all(connect_from("club", 1, each("", "check cat\n"))) == [full]
     _ = club.pop()
     wait(1s)
-    expect received_by(connect_from("club", 1, "check cat\n"))[0].ends_with(listed)
+    expect receive_all(connect_from("club", 1, "check cat\n"))[0].ends_with(listed)
   })
 }
 
@@ -1041,9 +1041,10 @@ const no_room = "No: there's no room for another table.\n"
 // Each of these connections opens a table, whose name is the machine's and two more letters.
 fn open_tables(machine: Str, count: Int) -> List<net.Conn> {
   sockets = connect_from(machine, count, "")
+  _ = receive_all(sockets)
   for at, socket in sockets {
     name = "{machine}{Char(u8('a' + at / 26))}{Char(u8('a' + at % 26))}"
-    expect ask(socket, "open {name}\n") == "You're at {name}.\n{no_seats}"
+    expect send(socket, "open {name}\n") == "You're at {name}.\n{no_seats}"
   }
 
   sockets
@@ -1052,19 +1053,22 @@ fn open_tables(machine: Str, count: Int) -> List<net.Conn> {
 test "there's room for 100 tables besides main, and for 40 from one address" with scenarios {
   with_server(() => {
     first = open_tables("first", 40)
-    expect ask(first[0], "open den\n") == no_room
-    expect ask(connect_from("first", 1, "")[0], "open den\n") == no_room
-    expect ask(first[0], "open main\n") == "No: that table is already open.\n"
+    expect send(first[0], "open den\n") == no_room
+    another = connect_from("first", 1, "")
+    catch_up(another)
+    expect send(another[0], "open den\n") == no_room
+    expect send(first[0], "open main\n") == "No: that table is already open.\n"
 
     _second = open_tables("second", 40)
     third = open_tables("third", 20)
     fourth = connect_from("fourth", 1, "")
-    expect ask(fourth[0], "open den\n") == no_room
-    expect ask(third[0], "open den\n") == no_room
-    expect ask(fourth[0], "go den\n") == "No: there's no such table.\n"
+    catch_up(fourth)
+    expect send(fourth[0], "open den\n") == no_room
+    expect send(third[0], "open den\n") == no_room
+    expect send(fourth[0], "go den\n") == "No: there's no such table.\n"
 
-    _ = ask(first[0], "go main\n")
-    expect ask(fourth[0], "open den\n") == "You're at den.\n{no_seats}"
+    _ = send(first[0], "go main\n")
+    expect send(fourth[0], "open den\n") == "You're at den.\n{no_seats}"
   })
 }
 
@@ -1072,11 +1076,11 @@ test "a table counts against the address that opened it until it closes" with sc
   with_server(() => {
     club = open_tables("club", 40)
     _ = send("guest", "go clubaa\n")
-    _ = ask(club[0], "go main\n")
-    expect ask(club[0], "open den\n") == no_room
+    _ = send(club[0], "go main\n")
+    expect send(club[0], "open den\n") == no_room
     close("guest")
     wait(1s)
-    expect ask(club[0], "open den\n") == "You're at den.\n{no_seats}"
+    expect send(club[0], "open den\n") == "You're at den.\n{no_seats}"
   })
 }
 
@@ -1329,7 +1333,7 @@ test "a flood of remarks can't push out a player whose link has stalled" with sc
 
     for _ in 0..55 {
       wait(1s)
-      _ = received_by(eve)
+      _ = receive_all(eve)
     }
 
     expect not write_bytes("ann", "", 1s).is_closed()
@@ -1348,7 +1352,7 @@ fn flood(time: Duration, eve: [net.Conn], texts: [Text], ann: net.Conn, sip: Int
   for _ in 0..time.ms() / 500 {
     for at, text in texts { _ = Net.write(eve[at], text) }
     _ = tasks.sleep(500ms)
-    _ = received_by(eve)
+    _ = receive_all(eve)
     if sip > 0 { _ = Net.read_some(ann, edit ignored, sip) }
   }
 }
@@ -1361,15 +1365,15 @@ test "a player who reads slowly, or not at all, keeps their seat through seven m
     eve = connect_from("eve", 7, "")
     (sip, seated) = each((2000, 5), (0, 6))
     for at in 0..seated {
-      _ = ask(eve[at], "join {"e".repeat(15)}{Char(u8('f' + at))}\n")
+      _ = send(eve[at], "join {"e".repeat(15)}{Char(u8('f' + at))}\n")
     }
 
-    _ = ask(eve[seated], longest_remark.repeat(100))
+    _ = send(eve[seated], longest_remark.repeat(100))
     texts = List.filled(seated, longest_remark) + [longest_remark.repeat(5), joins_and_leaves]
     flood(7m, eve, texts[..7], ann[0], sip)
 
-    _ = backlog_of(ann[0])
-    expect ask(ann[0], "join ann\n") == "No: you already have a seat.\n"
+    catch_up(ann)
+    expect send(ann[0], "join ann\n") == "No: you already have a seat.\n"
   })
 }
 
@@ -1380,10 +1384,11 @@ test "a player who misses the start of their game is shown it, and can play" wit
     var others = connect_from("eve", 1, "")
     others.append(connect_from("bob", 1, ""))
     flood(7m, others, [joins_and_leaves], ann[0], 0)
-    start = ask(others[1], "join bob\nstart\n")
+    catch_up(others)
+    start = send(others[1], "join bob\nstart\n")
     expect start.ends_with("ann to move.\n") and not start.contains(missed)
 
-    (older, shown) = backlog_of(ann[0]).cut_text(missed)
+    (older, shown) = receive(ann[0]).cut_text(missed)
     expect older.ends_with(".\n") and not older.contains("bob")
     expect (shown else "").lines() == [
       "You're at main.",
@@ -1398,9 +1403,9 @@ test "a player who misses the start of their game is shown it, and can play" wit
       "ann to move.",
     ]
 
-    news = ask(ann[0], "letter a1 c\n")
+    news = send(ann[0], "letter a1 c\n")
     expect news.starts_with("ann puts C on a1.\n") and not news.contains(missed)
-    expect received_on(others[1]) == news
+    expect receive(others[1]) == news
   })
 }
 
@@ -1411,7 +1416,7 @@ test "however a player's link comes to be full, they may leave it unread for an 
     way_in = if each(true, false) { "join ann\n" } else { join_for_key("ann") }
     ann = connect_from("home", 1, way_in)
     eve = connect_from("eve", 2, "")
-    _ = ask(eve[1], each("", "join eve\nstart\n"))
+    _ = send(eve[1], each("", "join eve\nstart\n"))
     match each("replies", "replies that are slowed", "remarks") {
       "replies" => _ = Net.write(ann[0], long_questions)
       "replies that are slowed" => _ = Net.write(ann[0], "\n".repeat(200) + long_questions)
@@ -1419,8 +1424,8 @@ test "however a player's link comes to be full, they may leave it unread for an 
     }
 
     wait(1h)
-    _ = backlog_of(ann[0])
-    expect ask(ann[0], "join ann\n") == "No: you already have a seat.\n"
+    catch_up(ann)
+    expect send(ann[0], "join ann\n") == "No: you already have a seat.\n"
   })
 }
 
@@ -1439,7 +1444,7 @@ test "somebody who has no seat, or has lost it, is dropped after a minute withou
 
     is_in_time = each(true, false)
     wait(if is_in_time { 55s } else { 62s })
-    expect backlog_of(stalled[0]).ends_with("Goodbye.\n") == is_in_time
+    expect receive(stalled[0]).ends_with("Goodbye.\n") == is_in_time
   })
 }
 
@@ -1460,7 +1465,7 @@ test "a line that a player finishes while they aren't reading isn't late" with s
     flood(1m, eve, [longest_remark.repeat(5)], ann[0], 0)
     _ = Net.write(ann[0], "at\n")
     wait(20m)
-    expect backlog_of(ann[0]).contains(listed)
+    expect receive(ann[0]).contains(listed)
   })
 }
 

@@ -54,20 +54,51 @@ pub fn with_server(flags: [Str] = [], scenario: fn()) {
   )
 }
 
-// Sends text on the named connection, which stays open, and returns what arrives within a second.
-pub fn send(connection: Str, text: Str) -> Text {
-  write_bytes(connection, text, 1s).bytes().utf8_lossy()
+// A client's end of its connection. Most scenes just give a name, which connects from the server's
+// own address when it's first used. A socket from `connect_from` has an address of its own.
+pub trait Connection { exchange(self, text: Str) -> Text }
+
+pub Str is Connection {
+  fn exchange(self, text: Str) -> Text { write_bytes(self, text, 1s).bytes().utf8_lossy() }
 }
 
-pub fn receive(connection: Str) -> Text { send(connection, "") }
+pub Text is Connection {
+  fn exchange(self, text: Str) -> Text { send(self[..], text) }
+}
 
-// Connects these clients, or throws away what they've been sent so far.
-pub fn catch_up(connections: [Str]) {
+pub net.Conn is Connection {
+  fn exchange(self, text: Str) -> Text {
+    _ = Net.write(self, text)
+    var reply = ""
+    loop {
+      wait(1s)
+      more = arrived_on(self)
+      if more.is_empty() { return reply }
+      reply.add(more)
+    }
+  }
+}
+
+// Sends text, and returns all that the client hasn't read yet, up to the next pause.
+pub fn send(connection: any Connection, text: Str) -> Text { connection.exchange(text) }
+
+pub fn receive(connection: any Connection) -> Text { send(connection, "") }
+
+// Throws away what these clients have been sent so far, and connects any that are new.
+pub fn catch_up<C: Connection>(connections: [C]) {
   for connection in connections { _ = receive(connection) }
 }
 
-// The named connections all come from the server's own address. These come from another machine's,
-// one after another, and each sends this text.
+// Returns what has arrived on each of these so far. It lets no time pass, so it suits a crowd.
+pub fn receive_all(sockets: [net.Conn]) -> List<Text> { sockets.map(socket => arrived_on(socket)) }
+
+fn arrived_on(socket: net.Conn) -> Text {
+  var bytes = List<u8>()
+  _ = Net.read_some(socket, edit bytes, 64 << 10)
+  bytes.utf8_lossy()
+}
+
+// Makes connections from another machine, one after another, and each sends this text.
 pub fn connect_from(machine: Str, count: Int, text: Str) -> List<net.Conn> {
   var sockets = List<net.Conn>()
   for _ in 0..count {
@@ -79,34 +110,6 @@ pub fn connect_from(machine: Str, count: Int, text: Str) -> List<net.Conn> {
 
   wait(1s)
   sockets
-}
-
-// Returns what each of these connections has been sent since it was last asked.
-pub fn received_by(sockets: [net.Conn]) -> List<Text> { sockets.map(socket => received_on(socket)) }
-
-pub fn received_on(socket: net.Conn) -> Text {
-  var bytes = List<u8>()
-  _ = Net.read_some(socket, edit bytes, 64 << 10)
-  bytes.utf8_lossy()
-}
-
-// Returns the answer to a line, on a connection that `connect_from` made.
-pub fn ask(socket: net.Conn, line: Str) -> Text {
-  _ = received_on(socket)
-  _ = Net.write(socket, line)
-  wait(1s)
-  received_on(socket)
-}
-
-// Reads until nothing more comes.
-pub fn backlog_of(socket: net.Conn) -> Text {
-  var text = ""
-  loop {
-    wait(1s)
-    more = received_on(socket)
-    if more.is_empty() { return text }
-    text.add(more)
-  }
 }
 
 // Seats these players, each on a connection of the same name, and starts a game.
