@@ -1,4 +1,5 @@
 import tasks
+import ./helpers { key_in }
 
 // A change is charged to the connection that makes it, which is ended if it goes over its limit.
 test "a player doesn't pay in memory for the backlogs of watchers who have stopped reading"
@@ -31,7 +32,7 @@ test "somebody who is 64 KB behind as they take or leave a seat stays, and misse
     bob = club.connect(edit tx)
     club.open(edit tx, bob, "home", "den", none)
     club.join(edit tx, bob, "bob")
-    key = Guess((club.collect(bob).text.cut_text("type: rejoin ").1 else "").lines()[0])
+    key = Guess(key_in(club.collect(bob).text) else panic("no key was sent"))
     if action == "leaves" { club.join(edit tx, ann, "ann") }
     if action == "takes the last seat" {
       for size in 1..=7 { club.join(edit tx, club.connect(edit tx), "e".repeat(size)) }
@@ -50,5 +51,5 @@ test "somebody who is 64 KB behind as they take or leave a seat stays, and misse
   })
 
   expect not delivery.is_last and delivery.text.ends_with("You missed some news.\n{shown}")
-  expect delivery.text.contains("type: rejoin ") == (action != "rejoins at another table")
+  expect (key_in(delivery.text) is not none) == (action != "rejoins at another table")
 }

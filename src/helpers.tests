@@ -32,3 +32,11 @@ pub fn draw(rows: [Str]) -> Grid {
 pub fn payments(ledger: Ledger) -> List<Text> {
   ledger.paid.map(find => "{find.word.utf8_lossy()} to {find.owner}")
 }
+
+// Returns the key that this reply hands out, if it has one.
+pub fn key_in(reply: Str) -> Text? {
+  rest = try reply.cut_text("come back and type: rejoin ").1
+  key = rest.lines()[0]
+  expect key.size == 32
+  key
+}

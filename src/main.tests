@@ -6,7 +6,7 @@ import tasks
 import server/scenarios { checkpoint, close, send_sigterm, wait, write_bytes, write_bytes_until }
 import ./scenes/support {
   catch_up, connect_from, join_for_key, listed, longest_remark, no_seats, receive, receive_all,
-  send, start_game, with_server,
+  send, start_game, start_game_for_key, with_server,
 }
 
 test "a word can be looked up in the host's list" with scenarios {
@@ -413,8 +413,7 @@ test "a player who is cut off keeps their seat, and only their key gets it back"
 
 test "of the connections that rejoin at once, just one ends up with the seat" with scenarios {
   with_server(() => {
-    rejoin = join_for_key("ann")
-    _ = send("bob", "join bob\nstart\n")
+    rejoin = start_game_for_key()
     replies = simulate(only: [], () => tasks.map_index(3, i => send("client-{i}", rejoin)))
     farewell = "You've rejoined from somewhere else. Goodbye.\n"
     expect receive("ann").ends_with(farewell)
@@ -440,8 +439,7 @@ test "no key reaches the log, whether it's handed out, used or refused" with sce
 
 test "a connection that a rejoin has ended can't take the seat back" with scenarios {
   with_server(() => {
-    rejoin = join_for_key("ann")
-    _ = send("bob", "join bob\nstart\n")
+    rejoin = start_game_for_key()
     catch_up(["ann again"])
 
     // These are more than a burst, so one of them is waiting when the seat is taken over.
@@ -462,8 +460,7 @@ test "a key is no use once its player is out" with scenarios {
 
 test "dropping out and rejoining neither buys time nor makes up for a missed turn" with scenarios {
   with_server(() => {
-    rejoin = join_for_key("ann")
-    _ = send("bob", "join bob\nstart\n")
+    rejoin = start_game_for_key()
     wait(181s)
     _ = send("bob", "letter a1 a\n")
     wait(100s)
@@ -508,8 +505,8 @@ test "when everyone leaves at once, the game ends once, with one winner" with sc
 
 test "a key is no use in a later game, even for a seat of the same name" with scenarios {
   with_server(() => {
-    rejoin = join_for_key("ann")
-    _ = send("bob", "join bob\nstart\nleave\n")
+    rejoin = start_game_for_key()
+    _ = send("bob", "leave\n")
     _ = send("another ann", "join ann\n")
     if each(false, true) {
       expect send("bob", "join bob\nstart\n").ends_with("ann to move.\n")
@@ -581,8 +578,7 @@ test "new connections can't make news for a seated player any faster than one ca
 
 test "a flood from a player's own address holds up their rejoin only for a moment" with scenarios {
   with_server(() => {
-    rejoin = join_for_key("ann")
-    _ = send("bob", "join bob\nstart\n")
+    rejoin = start_game_for_key()
     close("ann")
     for eve in 0..3 { _ = write_bytes("eve-{eve}", "join eve\n".repeat(400), 1ms) }
     reply = write_bytes_until("ann again", "{rejoin}pass\n", 1s, reply => {
@@ -685,8 +681,7 @@ fn crowd(count: Int) -> List<net.Conn> {
 test "a stranger who opens 1,100 connections can't lock a player out" with scenarios {
   set_time_limit(120s)
   with_server(() => {
-    rejoin = join_for_key("ann")
-    _ = send("bob", "join bob\nstart\n")
+    rejoin = start_game_for_key()
     close("ann")
     held = connect_from("eve", 1100, "check cat\n")
     replies = receive_all(held)
@@ -701,8 +696,7 @@ test "a stranger who opens 1,100 connections can't lock a player out" with scena
 test "a flood of joins doesn't delay a rejoin from another address" with scenarios {
   set_time_limit(120s)
   with_server(() => {
-    rejoin = join_for_key("ann")
-    _ = send("bob", "join bob\nstart\n")
+    rejoin = start_game_for_key()
     _held = connect_from("eve", 400, "join eve\n".repeat(100))
     for _ in 0..3 {
       close("ann")
@@ -717,8 +711,7 @@ test "a flood of joins doesn't delay a rejoin from another address" with scenari
 test "however one address holds its connections, a player at another gets back in" with scenarios {
   set_time_limit(120s)
   with_server(() => {
-    rejoin = join_for_key("ann")
-    _ = send("bob", "join bob\nstart\n")
+    rejoin = start_game_for_key()
 
     // The last three end the connection, which then lingers for as long as it goes on sending.
     text = each("", "check c", "join eve\n".repeat(3), "quit\n", "rejoin 0\n", "a".repeat(4097))
@@ -1299,8 +1292,7 @@ test "a flood of remarks from a player's own address holds up neither their rejo
     with scenarios {
   set_time_limit(120s)
   with_server(() => {
-    rejoin = join_for_key("ann")
-    _ = send("bob", "join bob\nstart\n")
+    rejoin = start_game_for_key()
     close("ann")
     flooders = ["bob"] + List.filled_by(50, eve => "eve-{eve}")
     _ = tasks.map(flooders, flooder => write_bytes(flooder, "say hoot\n".repeat(200), 1ms))
@@ -1432,8 +1424,7 @@ test "however a player's link comes to be full, they may leave it unread for an 
 test "somebody who has no seat, or has lost it, is dropped after a minute without reading"
     with scenarios {
   with_server(["--turn-time", "2h"], () => {
-    rejoin = join_for_key("ann")
-    _ = send("bob", "join bob\nstart\n")
+    rejoin = start_game_for_key()
     way_out = each("never sat", "game ends", "seat is taken over")
     way_in = if way_out == "never sat" { "" } else { rejoin }
     stalled = connect_from("home", 1, "{way_in}{long_questions}quit\n")

@@ -1,10 +1,10 @@
 import clock { FakeRandom }
 import random
+import ./helpers { key_in }
 import ./words
 
 const list = words.parse("a\n")
 const names: List<Text> = ["ann", "bob", "cy", "di"]
-const key_size = 32
 
 // Between them, these reach every command, and every kind of refusal but the limits on tables.
 const lines: List<Text> = [
@@ -48,9 +48,10 @@ fn transcript(seed: Int) -> List<Text> {
     for reader in 0..people.size {
       edit other = people[reader]
       delivery = shared_state.change(Shared, (club, _) => club.collect(other.client))
-      if reader == at and delivery.text.cut_text("type: rejoin ") is (before, some(rest)) {
-        other.key = rest[..key_size]
-        sent.push(before + rest[key_size..])
+      if reader == at and key_in(delivery.text) is some(key) {
+        (before, after) = delivery.text.cut_text(key)
+        sent.push(before + (after else ""))
+        other.key = key
       } else {
         sent.push(delivery.text)
       }

@@ -3,6 +3,7 @@
 import net
 import tasks
 import server/scenarios { wait, write_bytes }
+import ../helpers { key_in }
 import ../main
 
 pub const listed = "CAT is in the word list.\n"
@@ -121,6 +122,13 @@ pub fn start_game(names: [Str]) {
 
 // Takes a seat, and returns the line that gets it back.
 pub fn join_for_key(name: Str) -> Text {
-  (_, rest) = send(name, "join {name}\n").cut_text("come back and type: ")
-  "{(rest else panic("no key was sent")).lines()[0]}\n"
+  key = key_in(send(name, "join {name}\n")) else panic("no key was sent")
+  "rejoin {key}\n"
+}
+
+// Ann and Bob start a game, and it's her turn. Returns the line that gets her seat back.
+pub fn start_game_for_key() -> Text {
+  rejoin = join_for_key("ann")
+  _ = send("bob", "join bob\nstart\n")
+  rejoin
 }
