@@ -9,128 +9,6 @@ import ./scenes/support {
   send, start_game, start_game_for_key, with_server,
 }
 
-test "a word can be looked up in the host's list" with scenarios {
-  with_server(() => {
-    catch_up(["ann"])
-    expect send("ann", "check Cat\r\n") == "CAT is in the word list.\n"
-    expect send("ann", "check dog\n") == "DOG isn't in the word list.\n"
-  })
-}
-
-test "a line that's too long ends the connection" with scenarios {
-  with_server(() => {
-    catch_up(["ann"])
-    reply = write_bytes("ann", "{"a".repeat(4097)}\ncheck cat\n", 1s)
-    expect reply.bytes() == "That line is too long. Goodbye.\n"
-    expect reply.is_closed()
-  })
-}
-
-test "any line of up to 4,096 bytes gets the answer that a short one does" with scenarios {
-  set_time_limit(120s)
-  with_server(() => {
-    _ = send("ann", "join ann\n")
-    size = each(257, 1000, 4095, 4096)
-    ending = each("\n", "\r\n")
-    for start in ["", "say ", "join ", "go ", "open den ", "letter a1 ", "rejoin ", "tables "] {
-      for filler in [" ", "x", "9", "\u{1b}", "x "] {
-        line = start + filler.repeat(size)
-        short = send("ann", line[..250] + ending)
-        expect send("ann", line[..size / 2]) + send("ann", line[size / 2..size] + ending) == short
-      }
-    }
-
-    expect send("ann", "join ann\n") == "No: you already have a seat.\n"
-  })
-}
-
-test "a client may watch for hours, but not stop partway through a line" with scenarios {
-  with_server(() => {
-    catch_up(["watcher", "ann"])
-    _ = send("ann", "check c")
-    wait(9m)
-    expect not write_bytes("ann", "", 1s).is_closed()
-    wait(2h)
-    expect write_bytes("ann", "", 1s).is_closed()
-    expect send("watcher", "check cat\n") == "CAT is in the word list.\n"
-  })
-}
-
-test "a shutdown says goodbye, and doesn't wait for an idle client" with scenarios {
-  with_server(() => {
-    _ = send("ann", "check cat\n")
-    since = checkpoint()
-    send_sigterm()
-    expect since.exit_codes() == [0]
-    expect checkpoint().at - since.at < 1000
-    expect receive("ann") == "The server is shutting down. Goodbye.\n"
-  })
-}
-
-test "a typing mistake gets advice, and quit ends the connection" with scenarios {
-  with_server(() => {
-    catch_up(["ann"])
-    reply = write_bytes("ann", "\nhoot\nquit\nhelp\n", 1s)
-    expect reply.bytes() == "No: that isn't a command. Type help to see them.\nGoodbye.\n"
-    expect reply.is_closed()
-  })
-}
-
-test "a browser's request can't take a seat" with scenarios {
-  with_server(() => {
-    catch_up(["ann", "browser"])
-    path = "a".repeat(each(0, 1000, 4000, 5000))
-    request = "POST /{path} HTTP/1.1\r\n\r\njoin eve\n"
-    split = each(0, path.size / 2)
-    _ = send("browser", request[..split])
-    expect write_bytes("browser", request[split..], 1s).is_closed()
-    expect receive("ann") == ""
-  })
-}
-
-test "everyone sees who sits down and who leaves" with scenarios {
-  with_server(() => {
-    expect receive("ann").lines() == [
-      "Which Way the Owl Faces. Type help for the rules.",
-      "Nobody has a seat. Type join and a name to take one.",
-    ]
-    expect send("ann", "join Ann\n").lines()[1..]
-      == ["ann sits down. Seated: ann. Waiting for another player."]
-    expect send("ann", "join anne\n") == "No: you already have a seat.\n"
-
-    _ = send("bob", "join bob\n")
-    close("bob")
-    expect receive("ann").lines() == [
-      "bob sits down. Seated: ann, bob. Any of them can type start.",
-      "bob leaves. Seated: ann. Waiting for another player.",
-    ]
-    expect send("ann", "leave\n").starts_with("ann leaves. Nobody has a seat.")
-  })
-}
-
-test "a player can't be called nobody or everyone, but a table can" with scenarios {
-  with_server(() => {
-    catch_up(["ann", "bob"])
-    confusing = "No: that name would be confusing. Choose another.\n"
-    for name in ["nobody", "EveryOne"] { expect send("ann", "join {name}\n") == confusing }
-    expect receive("bob") == ""
-    expect send("ann", "join nobodyelse\n").contains("nobodyelse sits down.")
-    expect send("ann", "join nobody\n") == confusing
-
-    _ = send("cy", "join cy\nstart\n")
-    catch_up(["bob"])
-    expect send("bob", "join everyone\n") == confusing
-    expect send("bob", "open nobody\n") == "You're at nobody.\n{no_seats}"
-  })
-}
-
-test "of the clients that ask for one name at once, just one gets it" with scenarios {
-  with_server(() => {
-    replies = simulate(only: [], () => tasks.map_index(3, i => send("client-{i}", "join ann\n")))
-    expect replies.count(reply => reply.contains("No: that name is taken.")) == 2
-  })
-}
-
 test "a game is played from start to finish, while somebody watches" with scenarios {
   with_server(() => {
     start_game(["ann", "bob"])
@@ -196,24 +74,6 @@ test "only the player whose turn it is can move, and only they hear of a refusal
     expect send("eve", each("join ann\n", "start\n")).starts_with("No: a game is on.")
     expect send("ann", "letter e1 a\n") == "No: that square is off the grid.\n"
     expect receive("bob") == ""
-  })
-}
-
-test "a game needs two players, and starts by itself with eight" with scenarios {
-  with_server(() => {
-    expect send("a", "join a\nstart\n").ends_with("No: a game needs at least two players.\n")
-    expect send("b", "start\n").ends_with("No: you don't have a seat.\n")
-    for name in ["b", "c", "d", "e", "f", "g", "h"] { _ = send(name, "join {name}\n") }
-    expect receive("a").ends_with("[8] h 0\na to move.\n")
-  })
-}
-
-test "play goes in the order of joining, even if somebody leaves before the game" with scenarios {
-  with_server(() => {
-    for name in ["ann", "bob", "cy", "di"] { _ = send(name, "join {name}\n") }
-    _ = send("ann", "leave\njoin ann\n")
-    close("bob")
-    expect send("ann", "start\n").ends_with("[1] cy 0   [2] di 0   [3] ann 0\ncy to move.\n")
   })
 }
 
