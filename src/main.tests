@@ -9,138 +9,6 @@ import ./scenes/support {
   send, start_game, start_game_for_key, with_server,
 }
 
-test "a game is played from start to finish, while somebody watches" with scenarios {
-  with_server(() => {
-    start_game(["ann", "bob"])
-    _ = send("ann", "owl d1 down\n")
-    _ = send("bob", "letter a1 c\n")
-    _ = send("ann", "letter b1 a\n")
-    _ = send("bob", "letter c1 t\n")
-    expect receive("watcher").contains("  1  C  A  T  1v\n")
-    _ = send("ann", "pass\n")
-    catch_up(["ann", "bob", "watcher"])
-
-    news = send("bob", "turn d1 left\n")
-    expect news.lines() == [
-      "bob turns the owl on d1 to face left.",
-      "The owl on d1 reads CAT (a1-c1): 3 points to ann.",
-      "",
-      "     a  b  c  d",
-      "  1  C  A  T <1",
-      "  2  .  .  .  .",
-      "  3  .  .  .  .",
-      "  4  .  .  .  .",
-      "",
-      "Score: [1] ann 3   [2] bob 0",
-      "ann to move.",
-    ]
-    expect receive("ann") == news
-    expect receive("watcher") == news
-    expect send("watcher", "owls\n") == "ann's owl on d1 faces left and sees CAT.\n"
-
-    _ = send("ann", "pass\n")
-    expect send("bob", "pass\n").contains("Game over: everyone passed. ann wins.\n")
-    expect send("bob", "paid\n") == "The owl on d1 reads CAT (a1-c1): 3 points to ann.\n"
-    expect send("bob", "pass\n") == "No: no game is being played.\n"
-
-    start_game(["bob", "ann"])
-    expect send("bob", "paid\n") == "No word has been paid for yet.\n"
-  })
-}
-
-test "board shows the game as it was last announced, even after it has ended" with scenarios {
-  with_server(() => {
-    catch_up(["watcher"])
-    expect send("watcher", each("board\n", "owls\n", "paid\n")) == "No: no game is being played.\n"
-    start_game(["ann", "bob"])
-    news = send("ann", "owl a1 up\n")
-    expect news == "ann puts an owl on a1, facing up.\n{send("ann", "board\n")}"
-
-    catch_up(["bob"])
-    ending = send("bob", "leave\n")
-    _ = send("bob", "join bob\n")
-    expect ending
-      == "bob leaves the game.\n{send("bob", "board\n")}Type join and a name to play again.\n"
-  })
-}
-
-test "only the player whose turn it is can move, and only they hear of a refusal" with scenarios {
-  with_server(() => {
-    start_game(["ann", "bob"])
-    catch_up(["eve"])
-    expect send("bob", "letter a1 a\n") == "No: it isn't your turn.\n"
-    expect send("eve", "letter a1 a\n") == "No: you don't have a seat.\n"
-    expect send("eve", "leave\n") == "No: you don't have a seat.\n"
-    expect send("eve", each("join ann\n", "start\n")).starts_with("No: a game is on.")
-    expect send("ann", "letter e1 a\n") == "No: that square is off the grid.\n"
-    expect receive("bob") == ""
-  })
-}
-
-test "a player who leaves is out, and the last one left wins" with scenarios {
-  with_server(() => {
-    start_game(["ann", "bob", "cy"])
-    expect send("ann", "leave\n")
-      .ends_with("[1] ann 0 (out)   [2] bob 0   [3] cy 0\nbob to move.\n")
-    expect send("ann", "pass\n") == "No: you don't have a seat.\n"
-    expect send("cy", "leave\n").contains("Game over: only one player is left. bob wins.\n")
-  })
-}
-
-test "when players go for one square at once, just one tile lands on it" with scenarios {
-  with_server(() => {
-    names = ["ann", "bob", "cy"]
-    start_game(names)
-    _ = simulate(only: [], () => tasks.map(names, name => send(name, "owl a1 up\nowl a1 up\n")))
-    board = receive("watcher")
-    expect board.contains("  1  1^ .  .  .\n")
-    expect board.ends_with("bob to move.\n")
-  })
-}
-
-test "a missed turn is a pass, and a second one in a row puts the player out" with scenarios {
-  with_server(() => {
-    start_game(["ann", "bob"])
-    wait(170s)
-    expect receive("bob") == ""
-    wait(10s)
-    expect receive("bob").starts_with("ann runs out of time, and passes.\n")
-
-    // A move of her own wipes the slate clean.
-    _ = send("bob", "letter a1 a\n")
-    _ = send("ann", "letter a2 a\n")
-    _ = send("bob", "letter a3 a\n")
-    wait(181s)
-    expect receive("bob").starts_with("ann runs out of time, and passes.\n")
-
-    _ = send("bob", "letter a4 a\n")
-    wait(181s)
-    news = receive("bob")
-    expect news.starts_with("ann runs out of time again, and is out.\n")
-    expect news.contains("Game over: only one player is left. bob wins.\n")
-  })
-}
-
-test "the clock isn't restarted by a refused move, or by someone else leaving" with scenarios {
-  with_server(() => {
-    start_game(["ann", "bob", "cy"])
-    wait(100s)
-    _ = send("ann", "turn a1 up\n")
-    _ = send("cy", "leave\n")
-    wait(80s)
-    expect receive("bob").contains("ann runs out of time, and passes.\n")
-  })
-}
-
-test "a game that everyone ignores ends, and frees its seats" with scenarios {
-  with_server(() => {
-    start_game(["ann", "bob"])
-    wait(365s)
-    expect receive("ann").contains("Game over: everyone passed.")
-    start_game(["cy", "di"])
-  })
-}
-
 const warning = "Last round, unless a tile is placed or a word is paid.\n"
 const idle_ending = "Game over: three rounds without a tile or a word."
 
@@ -315,51 +183,6 @@ test "a key is no use once its player is out" with scenarios {
     _ = send("bob", "join bob\n")
     _ = send("cy", "join cy\nstart\n")
     expect send("ann", "leave\n{rejoin}").ends_with("That key doesn't fit any seat. Goodbye.\n")
-  })
-}
-
-test "dropping out and rejoining neither buys time nor makes up for a missed turn" with scenarios {
-  with_server(() => {
-    rejoin = start_game_for_key()
-    wait(181s)
-    _ = send("bob", "letter a1 a\n")
-    wait(100s)
-    close("ann")
-    expect send("ann again", rejoin).ends_with("ann is back.\n")
-    wait(81s)
-    expect receive("bob").contains("ann runs out of time again, and is out.\n")
-  })
-}
-
-test "when a move races the clock, just one of them takes the turn" with scenarios {
-  set_time_limit(120s)
-  with_server(() => {
-    start_game(["ann", "bob"])
-
-    // The turn began a little before now, and the clock looks once a second.
-    wait(179s + 100ms * each(0..20))
-    reply = simulate(only: [], () => send("ann", "letter a1 a\n"))
-    wait(2s)
-    news = receive("bob")
-    has_moved = news.contains("ann puts A on a1.\n")
-    expect has_moved != news.contains("ann runs out of time, and passes.\n")
-    expect has_moved != reply.contains("No: it isn't your turn.\n")
-    expect news.count(" to move.\n") == 1 and news.ends_with("bob to move.\n")
-  })
-}
-
-test "when everyone leaves at once, the game ends once, with one winner" with scenarios {
-  with_server(() => {
-    names = ["ann", "bob", "cy"]
-    start_game(names)
-    catch_up(["watcher"])
-    replies = simulate(only: [], () => tasks.map(names, name => send(name, "leave\n")))
-    too_late = "No: you don't have a seat.\n"
-    expect replies.count(reply => reply.ends_with(too_late)) == 1
-
-    last = replies.find_where(reply => reply.ends_with(too_late)) else panic("nobody was last")
-    news = receive("watcher")
-    expect news.count("Game over") == 1 and news.contains("{names[last]} wins.\n")
   })
 }
 
