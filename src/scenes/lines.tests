@@ -1,6 +1,6 @@
 // Reading what a client types, and ending its connection.
 import server/scenarios { checkpoint, send_sigterm, wait, write_bytes }
-import ./support { catch_up, receive, send, with_server }
+import ./support { catch_up, no_seats, receive, send, with_server }
 
 with scenarios
 
@@ -39,12 +39,16 @@ test "any line of up to 4,096 bytes gets the answer that a short one does" {
   })
 }
 
-test "a line that's too long ends the connection" {
+test "a line of over 4,096 bytes ends the connection, and so frees its seat" {
   with_server(() => {
-    catch_up(["ann"])
-    reply = write_bytes("ann", "{"a".repeat(4097)}\ncheck cat\n", 1s)
+    is_seated = each(false, true)
+    if is_seated { _ = send("ann", "join ann\n") }
+    catch_up(["ann", "bob"])
+    line = each("", "say ").pad_end(4097, 'x')
+    reply = write_bytes("ann", "{line}\n{each("", "check cat\n")}", 1s)
     expect reply.bytes() == "That line is too long. Goodbye.\n"
     expect reply.is_closed()
+    expect receive("bob") == if is_seated { "ann leaves. {no_seats}" } else { "" }
   })
 }
 

@@ -1,7 +1,7 @@
 // Talking with `say`. floods.tests has the pace of remarks.
 import tasks
 import server/scenarios { checkpoint, close, write_bytes_until }
-import ./support { catch_up, join_for_key, no_seats, receive, send, start_game, with_server }
+import ./support { catch_up, join_for_key, receive, send, start_game, with_server }
 
 with scenarios
 
@@ -132,7 +132,7 @@ test "only its speaker hears of a remark that's empty, too long or not plain" {
       expect send("ann", line) == "No: give something to say, as in: say good game\n"
     }
 
-    for text in ["x".repeat(201), "café", "a\tb", "a\u{1b}b", "a\rb", "x".repeat(252)] {
+    for text in ["x".repeat(201), "café", "a\tb", "a\u{1b}b", "a\rb"] {
       expect send("ann", "say {text}\n") == "No: a remark is up to 200 characters of plain ASCII.\n"
     }
 
@@ -141,11 +141,10 @@ test "only its speaker hears of a remark that's empty, too long or not plain" {
 
     longest = "x".repeat(200)
     expect_heard("ann", "say {longest}\n", "ann says: {longest}\n", ["ann", "bob"])
-    expect send("bob", "say {"x".repeat(4093)}\n") == "That line is too long. Goodbye.\n"
   })
 }
 
-test "a long remark is refused, and only a line of over 4,096 bytes costs a seat" {
+test "a long remark is refused, and doesn't cost its speaker their seat" {
   with_server(() => {
     _ = send("ann", "join ann\n")
     catch_up(["bob"])
@@ -157,8 +156,6 @@ test "a long remark is refused, and only a line of over 4,096 bytes costs a seat
     expect receive("bob") == ""
     expect send("ann", "check at{" ".repeat(300)}\n") == "AT is in the word list.\n"
     expect_heard("ann", "say still here\n", "ann says: still here\n", ["ann", "bob"])
-    expect send("ann", "say {"x".repeat(4093)}\n") == "That line is too long. Goodbye.\n"
-    expect receive("bob") == "ann leaves. {no_seats}"
   })
 }
 
