@@ -110,6 +110,23 @@ test "a client that waits behind a flood from its own address still gets the new
   })
 }
 
+test "a badly formed join or remark isn't paced as one, but a join that's refused is" {
+  with_server(() => {
+    _ = send("ann", "join ann\n")
+    (line, advice, soonest, latest) = each(
+      ("join nobody\n", "that name would be confusing. Choose another.", 0, 1000),
+      ("say a     b\n", "a remark can't have more than four spaces in a row.", 0, 1000),
+      ("join ann\n", "you already have a seat.", 4500, 5500),
+    )
+
+    refusals = "No: {advice}\n".repeat(150)
+    start = checkpoint()
+    reply = write_bytes_until("ann", line.repeat(150), 10s, reply => reply.bytes() == refusals)
+    expect reply.bytes() == refusals
+    expect soonest <= checkpoint().at - start.at < latest
+  })
+}
+
 test "new connections can't make remarks any faster than one can" {
   set_time_limit(120s)
   with_server(() => {

@@ -73,6 +73,23 @@ test "only the player whose turn it is can move, and only they hear of a refusal
   })
 }
 
+test "a command that's refused during a game gets the first reason that applies" {
+  with_server(words: "A\nAT\nCAT\n", () => {
+    start_game(["ann", "bob"])
+    _ = send("ann", "owl a1 up\n")
+    catch_up(["bob"])
+    expect send("ann", "letter e1 x\n") == "No: it isn't your turn.\n"
+    expect send("ann", "letter a27 x\n")
+      == "No: a square is a column and a row on the grid, such as c4.\n"
+    expect send("ann", "join cy\n") == "No: you already have a seat.\n"
+    expect send("bob", "letter a1 x\n") == "No: that square is taken.\n"
+    expect send("bob", "turn b1 up\n") == "No: there's no owl on that square.\n"
+    expect send("bob", "turn a1 up\n") == "No: that owl already faces that way.\n"
+    expect send("bob", "turn e1 up\n") == "No: that square is off the grid.\n"
+    expect send("bob", "letter a03 x\n").starts_with("bob puts X on a3.\n")
+  })
+}
+
 test "when players go for one square at once, just one tile lands on it" {
   with_server(() => {
     names = ["ann", "bob", "cy"]
@@ -91,6 +108,22 @@ test "a player who leaves is out, and the last one left wins" {
       .ends_with("[1] ann 0 (out)   [2] bob 0   [3] cy 0\nbob to move.\n")
     expect send("ann", "pass\n") == "No: you don't have a seat.\n"
     expect send("cy", "leave\n").contains("Game over: only one player is left. bob wins.\n")
+  })
+}
+
+test "the owl of a player who has left is still paid, but they can't win" {
+  with_server(words: "A\nAT\nCAT\n", () => {
+    for name in ["ann", "bob", "cy", "di"] { _ = send(name, "join {name}\n") }
+    catch_up(["ann"])
+    expect send("ann", "start\n").starts_with("ann starts the game. Each turn may take 180s.\n")
+    _ = send("ann", "owl b1 left\nleave\n")
+    news = send("bob", "letter a1 a\n")
+    expect news.contains("The owl on b1 reads A (a1-a1): 1 point to ann.\n")
+    expect news.contains("Score: [1] ann 1 (out)   [2] bob 0   [3] cy 0   [4] di 0\n")
+
+    for name in ["cy", "di"] { _ = send(name, "pass\n") }
+    expect send("bob", "pass\n")
+      .contains("Game over: everyone passed. bob and cy and di share the win.\n")
   })
 }
 

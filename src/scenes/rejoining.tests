@@ -25,6 +25,17 @@ test "a player who is cut off keeps their seat, and only their key gets it back"
   })
 }
 
+test "a key works before the game too, and in capitals" {
+  with_server(() => {
+    rejoin = join_for_key("ann")
+    _ = send("bob", "join bob\n")
+    catch_up(["ann", "ann again"])
+    expect send("ann again", rejoin.upper_ascii()) == "ann is back.\n"
+    expect receive("bob") == "ann is back.\n"
+    expect receive("ann") == "You've rejoined from somewhere else. Goodbye.\n"
+  })
+}
+
 test "of the connections that rejoin at once, just one ends up with the seat" {
   with_server(() => {
     rejoin = start_game_for_key()

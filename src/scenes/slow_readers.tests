@@ -1,7 +1,7 @@
 // Players and watchers who read slowly, or not at all.
 import net
 import tasks
-import server/scenarios { checkpoint, send_sigterm, wait, write_bytes_until }
+import server/scenarios { checkpoint, close, send_sigterm, wait, write_bytes_until }
 import ./support {
   catch_up, connect_from, join_for_key, listed, longest_remark, no_seats, receive, receive_all,
   send, start_game, start_game_for_key, with_server,
@@ -108,6 +108,29 @@ test "a player who misses the start of their game is shown it, and can play" {
     news = send(ann[0], "letter a1 c\n")
     expect news.starts_with("ann puts C on a1.\n") and not news.contains(missed)
     expect receive(others[1]) == news
+  })
+}
+
+test "a player who misses the end of their game is shown the free seats, and can ask for the board" {
+  set_time_limit(120s)
+  with_server(["--turn-time", "2h"], () => {
+    ann = connect_from("home", 1, "join ann\n")
+    rejoin = join_for_key("bob")
+    _ = send("bob", "start\n")
+
+    // Remarks fill her link, and then Bob's comings and goings make over 64 KB of news.
+    flood(1m, connect_from("eve", 1, ""), [longest_remark.repeat(5)], ann[0], 0)
+    for _ in 0..1700 {
+      close("bob")
+      _ = write_bytes_until("bob", rejoin, 1s, reply => reply.bytes().contains("bob is back."))
+    }
+
+    expect send("bob", "leave\n").contains("Game over")
+    wait(50s)
+    (older, shown) = receive(ann[0]).cut_text(missed)
+    expect older.ends_with(".\n") and not older.contains("Game over")
+    expect shown == "You're at main.\n{no_seats}"
+    expect send(ann[0], "board\n").ends_with("Game over: only one player is left. ann wins.\n")
   })
 }
 

@@ -46,11 +46,12 @@ KeysByAddress is Net {
   }
 }
 
-pub fn with_server(flags: [Str] = [], scenario: fn()) {
+// Runs a scene on a fresh server, whose grid is 4 by 4.
+pub fn with_server(flags: [Str] = [], words: Str = "at\ncat\nstop\npots\nnoon\n", scenario: fn()) {
   scenarios.run(
     () => with Net = KeysByAddress {} { main.main() },
     settings: ["--listen", "0.0.0.0:8090", "--words", "words.txt", "--size", "4"] + flags,
-    files: [("words.txt", "at\ncat\nstop\npots\nnoon\n")],
+    files: [("words.txt", words)],
     scenario,
   )
 }
