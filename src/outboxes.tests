@@ -41,8 +41,11 @@ test "a client that falls far behind on remarks misses some, but no news" {
     expect outboxes.collect(quick) == Delivery { text: page }
   }
 
-  outboxes.tell(edit tx, slow, "news")
-  expect outboxes.collect(slow) == Delivery { text: "{page}{page}news" }
+  players: List<Client> = if each(true, false) { [slow] } else { [] }
+  outboxes.tell_all(edit tx, Set.of([slow]), players, "News.")
+  outboxes.tell(edit tx, slow, "Reply.")
+  expect not outboxes.has_missed_news(slow)
+  expect outboxes.collect(slow) == Delivery { text: "{page}{page}News.Reply." }
   outboxes.pass_on_remark(edit tx, Set.of([slow]), "hello")
   expect outboxes.collect(slow) == Delivery { text: "hello" }
 }

@@ -6,11 +6,14 @@ import ./words
 const list = words.parse("a\n")
 const names: List<Text> = ["ann", "bob", "cy", "di"]
 
-// Between them, these reach every command, and every kind of refusal but the limits on tables.
+// Between them, these reach every command, and every kind of refusal but the limits on tables. The
+// last ones are badly formed, each in its own way.
 const lines: List<Text> = [
-  "start", "start", "pass", "letter a1 a", "owl b1 left", "turn b1 up", "owl z9 up", "leave",
-  "board", "owls", "paid", "check a", "help", "quit", "hoot", "join ann", "rejoin 0123",
-  "open den", "open attic 4", "go den", "go main", "tables", "say Hello", "say",
+  "start", "start", "pass", "letter a1 a", "owl b1 left", "turn b1 up", "turn b1 left", "owl z9 up",
+  "leave", "board", "owls", "paid", "check a", "help", "quit", "join ann", "rejoin 0123",
+  "open den", "open attic 4", "go den", "go main", "tables", "say Hello",
+  "hoot", "say", "join nobody", "join a1", "say a     b", "say café", "letter 1a a", "letter a1 7",
+  "owl b1 north", "open attic 2",
 ]
 
 // One of the people in `names`, with the latest key that they were sent.
@@ -24,10 +27,10 @@ fn connect() -> Client {
 fn transcript(seed: Int) -> List<Text> {
   var rng = random.new(seed), people = names.map(_ => Person { client: connect() })
   var sent = List<Text>()
-  for _ in 0..120 {
+  for _ in 0..145 {
     at = rng.below(people.size)
     edit person = people[at]
-    match rng.below(12) {
+    match rng.below(14) {
       0 | 1 | 2 => answer(person.client, "home", "join {names[at]}", list)
       3 => answer(person.client, "home", "rejoin {person.key}{["", " please"][rng.below(2)]}", list)
       4 => {
