@@ -1,12 +1,12 @@
 // The state that all connections share: the tables, who is at which, and the outboxes. A change
 // runs on a draft, so one that's refused or panics leaves no trace.
-import shared_state { SharedState, Table, Tx, Visitor }
+import shared_state { SharedState, Tx, Visitor }
 import ./command { Name, PlayerName, Remark }
 import ./game { Move }
 import ./grid { Side }
 import ./outboxes { Client, Delivery, Outboxes }
-import ./room { Room }
 import ./seat_key { Guess }
+import ./table { Table }
 import ./words { WordList }
 
 const main_name: Name = "main"
@@ -17,18 +17,18 @@ pub shared port Shared = SharedState<Club>
 
 pub type Club {
   pub readonly outboxes: Outboxes = Outboxes.new(),
-  // A change copies only the rooms that it edits, so one game doesn't pay for the others.
-  rooms: Table<Name, Room>,
+  // A change copies only the tables that it edits, so one game doesn't pay for the others.
+  tables: shared_state.Table<Name, Table>,
   // The address that opened each table but main, oldest first. It's frozen because every change to
   // the club would copy it otherwise.
   openers: Frozen<Map<Name, Text>> = Frozen.of(Map()),
   // The table that each connection is at.
-  places: Table<Client, Name> = Table(),
+  places: shared_state.Table<Client, Name> = shared_state.Table(),
 }
   // Main is always open, and every other table counts against an address.
   claim not @openers.has(main_name)
   claim every name: Name {
-    @rooms.has(name) == (name == main_name or @openers.has(name))
+    @tables.has(name) == (name == main_name or @openers.has(name))
   }
 
   // Neither limit on tables is ever passed.
@@ -37,18 +37,18 @@ pub type Club {
 
   // A connection is at one table, which is open and knows that it's there.
   claim every client: Client {
-    if @places.get(client) is some(name) { @rooms.has(name) and Int(client) <= @outboxes.opened }
+    if @places.get(client) is some(name) { @tables.has(name) and Int(client) <= @outboxes.opened }
   }
 
   claim every name: Name {
-    if @rooms.get(name) is some(room) {
-      every client: Client { room.present.has(client) == (@places.get(client) == name) }
+    if @tables.get(name) is some(table) {
+      every client: Client { table.present.has(client) == (@places.get(client) == name) }
     }
   }
 
   // A table never closes while a game is on there. The clock, which may end one, has its own claim.
   claim every method except [enforce_deadline] {
-    every name: Name { not (old self).is_playing(name) or @rooms.has(name) }
+    every name: Name { not (old self).is_playing(name) or @tables.has(name) }
   }
 
   // A table is closed by the very change that leaves it with nobody and no game.
@@ -59,10 +59,10 @@ pub type Club {
   // While a table is open it keeps its size and its opener, and its game is never wound back.
   claim every method {
     every name: Name {
-      if (old @rooms).get(name) is some(was) and @rooms.get(name) is some(room) {
-        room.side == was.side
-          and room.turn_time == was.turn_time
-          and room.goes_on_from(was)
+      if (old @tables).get(name) is some(was) and @tables.get(name) is some(table) {
+        table.side == was.side
+          and table.turn_time == was.turn_time
+          and table.goes_on_from(was)
           and @openers.get(name) == (old @openers).get(name)
       }
     }
@@ -83,23 +83,23 @@ pub type Club {
   }
 
 spec fn Club.is_playing(self, name: Name) -> Bool {
-  @rooms.get(name) is some(room) and room.is_playing()
+  @tables.get(name) is some(table) and table.is_playing()
 }
 
 spec fn Club.is_left_open(self, name: Name) -> Bool {
   name != main_name
-    and @rooms.get(name) is some(room)
-    and room.present.is_empty()
-    and not room.is_playing()
+    and @tables.get(name) is some(table)
+    and table.present.is_empty()
+    and not table.is_playing()
 }
 
 // Says that every table's seats are as they were, but for this client's, unless its game has just
 // ended. One that has closed had nobody else's.
 pub spec fn Club.spares_others(self, before: Club, client: Client) -> Bool {
   every name: Name {
-    if before.rooms.get(name) is some(was) {
-      if @rooms.get(name) is some(room) {
-        room.spares_others(was, client)
+    if before.tables.get(name) is some(was) {
+      if @tables.get(name) is some(table) {
+        table.spares_others(was, client)
       } else {
         not was.seats_others(client)
       }
@@ -110,8 +110,8 @@ pub spec fn Club.spares_others(self, before: Club, client: Client) -> Bool {
 // Says that no seat, game or clock has changed, though a table with no players may have closed.
 pub spec fn Club.plays_as(self, before: Club) -> Bool {
   every name: Name {
-    if before.rooms.get(name) is some(was) {
-      if @rooms.get(name) is some(room) { room.plays_as(was) } else { was.is_free() }
+    if before.tables.get(name) is some(was) {
+      if @tables.get(name) is some(table) { table.plays_as(was) } else { was.is_free() }
     }
   }
 }
@@ -120,9 +120,9 @@ pub spec fn Club.plays_as(self, before: Club) -> Bool {
 // clock, unless `key` fits a seat there.
 pub spec fn Club.spares_tables(self, before: Club, client: Client, key: Guess?) -> Bool {
   every name: Name {
-    if before.rooms.get(name) is some(was) and not was.present.has(client) {
+    if before.tables.get(name) is some(was) and not was.present.has(client) {
       (key is some(guess) and was.opens_to(guess))
-        or (@rooms.get(name) is some(room) and room.plays_as(was))
+        or (@tables.get(name) is some(table) and table.plays_as(was))
     }
   }
 }
@@ -130,8 +130,8 @@ pub spec fn Club.spares_tables(self, before: Club, client: Client, key: Guess?) 
 // Says that nothing was sent to anybody who isn't at this client's table.
 pub spec fn Club.tells_only_table_of(self, before: Club, client: Client) -> Bool {
   @places.get(client) is some(name)
-    and @rooms.get(name) is some(room)
-    and @outboxes.differ_only_among(before.outboxes, room.present)
+    and @tables.get(name) is some(table)
+    and @outboxes.differ_only_among(before.outboxes, table.present)
 }
 
 // Says that everybody else is at the table that they were at.
@@ -144,11 +144,13 @@ pub spec fn Club.moves_only(self, before: Club, client: Client) -> Bool {
 pub spec fn Club.is_connected(self, client: Client) -> Bool { @places.has(client) }
 
 spec fn Club.seats_client(self, client: Client) -> Bool {
-  @places.get(client) is some(name) and @rooms.get(name) is some(room) and room.seats_client(client)
+  @places.get(client) is some(name)
+    and @tables.get(name) is some(table)
+    and table.seats_client(client)
 }
 
 spec fn Club.opens_to(self, guess: Guess) -> Bool {
-  any name: Name { @rooms.get(name) is some(room) and room.opens_to(guess) }
+  any name: Name { @tables.get(name) is some(table) and table.opens_to(guess) }
 }
 
 pub table Refusal | advice: Str {
@@ -158,37 +160,37 @@ pub table Refusal | advice: Str {
   no_room         | "there's no room for another table."
 }
 
-fn Club.visit_tables(edit self, edit visitor: Visitor) {
+fn Club.visit(edit self, edit visitor: Visitor) {
   @outboxes.visit(edit visitor)
-  @rooms.visit(edit visitor)
+  @tables.visit(edit visitor)
   @places.visit(edit visitor)
 }
 
 pub fn new(side: Side, turn_time: Duration) -> SharedState<Club> {
-  var rooms = Table<Name, Room>()
-  rooms.put(main_name, Room.new(side, turn_time))
-  shared_state.new(Club { rooms }, Club.visit_tables)
+  var tables = shared_state.Table<Name, Table>()
+  tables.put(main_name, Table.new(side, turn_time))
+  shared_state.new(Club { tables }, Club.visit)
 }
 
 // Lists the open tables, oldest first.
 pub fn Club.names(self) -> List<Name> {
-  claim every name: Name { result.has(name) == @rooms.has(name) }
+  claim every name: Name { result.has(name) == @tables.has(name) }
   claim never panics  // The clock calls this where a panic would end the server.
 
   [main_name] + @openers.keys()
 }
 
-fn Club.room_named(self, name: Name) -> read Room {
-  @rooms.get(name) else panic("the table is open")
+fn Club.table_named(self, name: Name) -> read Table {
+  @tables.get(name) else panic("the table is open")
 }
 
-pub fn Club.room_of(self, client: Client) -> read Room { @room_named(@places.at(client)) }
+pub fn Club.table_of(self, client: Client) -> read Table { @table_named(@places.at(client)) }
 
 pub fn Club.listing(self, client: Client) -> Text {
   var text = ""
   for name in @names() {
-    room = @room_named(name)
-    text.add("{name}, {room.side}x{room.side}: {room.summary()}.\n")
+    table = @table_named(name)
+    text.add("{name}, {table.side}x{table.side}: {table.summary()}.\n")
   }
 
   "{text}You're at {@places.at(client)}.\n"
@@ -197,7 +199,7 @@ pub fn Club.listing(self, client: Client) -> Text {
 pub fn Club.is_seated(self, client: Client) -> Bool {
   claim result == @seats_client(client)
 
-  @room_of(client).seat_of(client) is not none
+  @table_of(client).seat_of(client) is not none
 }
 
 pub fn Club.connect(edit self, edit tx: Tx) -> Client {
@@ -206,8 +208,8 @@ pub fn Club.connect(edit self, edit tx: Tx) -> Client {
 
   client = @outboxes.open()
   @places.put(client, main_name)
-  @rooms.at_to_edit(main_name).admit(client)
-  scene = @room_of(client).scene()
+  @tables.at_to_edit(main_name).admit(client)
+  scene = @table_of(client).scene()
   @outboxes.tell(edit tx, client, "Which Way the Owl Faces. Type help for the rules.\n{scene}")
   client
 }
@@ -216,13 +218,13 @@ pub fn Club.disconnect(edit self, edit tx: Tx, client: Client) {
   claim @spares_others(old self, client) and @spares_tables(old self, client, none)
   claim not @places.has(client) and @moves_only(old self, client)
   claim (old @places).get(client) is some(place)
-    and (old @rooms).get(place) is some(was)
+    and (old @tables).get(place) is some(was)
     and @outboxes.differ_only_among(old @outboxes, was.present)
 
   name = copy @places.at(client)
-  edit room = @rooms.at_to_edit(name)
-  room.disconnect(edit @outboxes, edit tx, client)
-  room.see_off(client)
+  edit table = @tables.at_to_edit(name)
+  table.disconnect(edit @outboxes, edit tx, client)
+  table.see_off(client)
   @places.remove(client)
   @outboxes.close(client)
   @close_if_deserted(name)
@@ -238,7 +240,7 @@ pub fn Club.dismiss(edit self, edit tx: Tx, client: Client, text: Str) {
 
 // Returns what `go` shows of the table that the client is at.
 fn Club.surroundings(self, client: Client) -> Text {
-  "You're at {@places.at(client)}.\n{@room_of(client).scene()}"
+  "You're at {@places.at(client)}.\n{@table_of(client).scene()}"
 }
 
 pub fn Club.collect(edit self, client: Client) -> Delivery {
@@ -255,17 +257,17 @@ fn Club.has_room_for(self, address: Str) -> Bool {
 pub fn Club.open(edit self, edit tx: Tx, client: Client, address: Str, name: Name, side: Side?) {
   claim succeeds
     == (not (old self).seats_client(client)
-      and not (old @rooms).has(name)
+      and not (old @tables).has(name)
       and (old @openers).size < 100
       and (old @openers).count((_, opener) => opener == address) < 40)
   claim if succeeds {
     @places.get(client) == name
       and @openers.get(name) == address
-      and @rooms.get(name) is some(room)
-      and @rooms.get(main_name) is some(main)
-      and room.is_new()
-      and room.side == (side else main.side)
-      and room.turn_time == main.turn_time
+      and @tables.get(name) is some(table)
+      and @tables.get(main_name) is some(main)
+      and table.is_new()
+      and table.side == (side else main.side)
+      and table.turn_time == main.turn_time
   } else {
     identical(self, old self)
   }
@@ -274,10 +276,10 @@ pub fn Club.open(edit self, edit tx: Tx, client: Client, address: Str, name: Nam
   claim @moves_only(old self, client) and @outboxes.differ_only_for(old @outboxes, client)
 
   if @is_seated(client) { fail Refusal.seated }
-  if @rooms.has(name) { fail Refusal.already_open }
+  if @tables.has(name) { fail Refusal.already_open }
   if not @has_room_for(address) { fail Refusal.no_room }
-  main = @room_named(main_name)
-  @rooms.put(name, Room.new(side else main.side, main.turn_time))
+  main = @table_named(main_name)
+  @tables.put(name, Table.new(side else main.side, main.turn_time))
   @openers.edit_value(openers => openers[name] = address)
   @go(edit tx, client, name)
 }
@@ -286,7 +288,7 @@ pub fn Club.open(edit self, edit tx: Tx, client: Client, address: Str, name: Nam
 pub fn Club.go(edit self, edit tx: Tx, client: Client, name: Name) {
   claim succeeds
     == (old @places.get(client) == name
-      or (not (old self).seats_client(client) and (old @rooms).has(name)))
+      or (not (old self).seats_client(client) and (old @tables).has(name)))
   claim if succeeds { @places.get(client) == name } else { identical(self, old self) }
   claim @plays_as(old self) and @spares_tables(old self, client, none)
   claim @moves_only(old self, client) and @outboxes.differ_only_for(old @outboxes, client)
@@ -295,9 +297,9 @@ pub fn Club.go(edit self, edit tx: Tx, client: Client, name: Name) {
   from = copy @places.at(client)
   if name != from {
     if @is_seated(client) { fail Refusal.seated }
-    if not @rooms.has(name) { fail Refusal.no_such_table }
-    @rooms.at_to_edit(from).see_off(client)
-    @rooms.at_to_edit(name).admit(client)
+    if not @tables.has(name) { fail Refusal.no_such_table }
+    @tables.at_to_edit(from).see_off(client)
+    @tables.at_to_edit(name).admit(client)
     @places.put(client, name)
     @close_if_deserted(from)
   }
@@ -306,15 +308,15 @@ pub fn Club.go(edit self, edit tx: Tx, client: Client, name: Name) {
 }
 
 pub fn Club.join(edit self, edit tx: Tx, client: Client, name: PlayerName) {
-  @rooms.at_to_edit(@places.at(client)).join(edit @outboxes, edit tx, client, name)
+  @tables.at_to_edit(@places.at(client)).join(edit @outboxes, edit tx, client, name)
 }
 
-fn Club.table_for(self, guess: Guess) -> Name? {
+fn Club.table_name_for(self, guess: Guess) -> Name? {
   claim (result is not none) == @opens_to(guess)
-  claim if result is some(name) { @rooms.get(name) is some(room) and room.opens_to(guess) }
+  claim if result is some(name) { @tables.get(name) is some(table) and table.opens_to(guess) }
 
   for name in @names() {
-    if @room_named(name).seat_for(guess) is not none { return name }
+    if @table_named(name).seat_for(guess) is not none { return name }
   }
 
   none
@@ -331,28 +333,30 @@ pub fn Club.rejoin(edit self, edit tx: Tx, client: Client, guess: Guess) {
     if (old self).opens_to(guess) { @seats_client(client) } else { @outboxes.is_dismissed(client) }
   }
 
-  if not @is_seated(client) and @table_for(guess) is some(name) and name != @places.at(client) {
+  if not @is_seated(client)
+      and @table_name_for(guess) is some(name)
+      and name != @places.at(client) {
     @go(edit tx, client, name)
     prove not @seats_client(client)
   }
 
-  @rooms.at_to_edit(@places.at(client)).rejoin(edit @outboxes, edit tx, client, guess)
+  @tables.at_to_edit(@places.at(client)).rejoin(edit @outboxes, edit tx, client, guess)
 }
 
 pub fn Club.start(edit self, edit tx: Tx, client: Client) {
-  @rooms.at_to_edit(@places.at(client)).start(edit @outboxes, edit tx, client)
+  @tables.at_to_edit(@places.at(client)).start(edit @outboxes, edit tx, client)
 }
 
 pub fn Club.play(edit self, edit tx: Tx, list: WordList, client: Client, move: Move) {
-  @rooms.at_to_edit(@places.at(client)).play(edit @outboxes, edit tx, list, client, move)
+  @tables.at_to_edit(@places.at(client)).play(edit @outboxes, edit tx, list, client, move)
 }
 
 pub fn Club.leave(edit self, edit tx: Tx, client: Client) {
-  @rooms.at_to_edit(@places.at(client)).leave(edit @outboxes, edit tx, client)
+  @tables.at_to_edit(@places.at(client)).leave(edit @outboxes, edit tx, client)
 }
 
 pub fn Club.say(edit self, edit tx: Tx, client: Client, remark: Remark) {
-  @rooms.at(@places.at(client)).say(edit @outboxes, edit tx, client, remark)
+  @tables.at(@places.at(client)).say(edit @outboxes, edit tx, client, remark)
 }
 
 // Does nothing if the table has closed since the clock listed it.
@@ -364,44 +368,44 @@ pub fn Club.enforce_deadline(edit self, edit tx: Tx, name: Name, now: MonotonicT
     shared_state.Table.remove,
   ]
 
-  claim if (old @rooms).has(name) { Room.enforce_deadline(now: now) called }
+  claim if (old @tables).has(name) { Table.enforce_deadline(now: now) called }
 
   // The clock closes a table only if it has just announced the end of the game there.
-  claim if (old self).is_playing(name) and not @rooms.has(name) {
-    any Room.publish(game: game) returned _ { game.ending() is not none }
+  claim if (old self).is_playing(name) and not @tables.has(name) {
+    any Table.publish(game: game) returned _ { game.ending() is not none }
   }
 
   claim every other: Name {
-    other == name or identical(@rooms.get(other), (old @rooms).get(other))
+    other == name or identical(@tables.get(other), (old @tables).get(other))
   }
 
   // Only those who are at the table hear of it.
   claim identical(@places, old @places)
-  claim if (old @rooms).get(name) is some(was) {
+  claim if (old @tables).get(name) is some(was) {
     @outboxes.differ_only_among(old @outboxes, was.present)
   } else {
     identical(self, old self)
   }
 
-  edit room = @rooms.get_to_edit(name) else return
-  room.enforce_deadline(edit @outboxes, edit tx, now)
+  edit table = @tables.get_to_edit(name) else return
+  table.enforce_deadline(edit @outboxes, edit tx, now)
   @close_if_deserted(name)
 }
 
 fn Club.close_if_deserted(edit self, name: Name) {
-  proved require @rooms.has(name)
+  proved require @tables.has(name)
   claim every other: Name {
     if other == name
         and name != main_name
-        and (old @rooms).get(name) is some(was)
+        and (old @tables).get(name) is some(was)
         and was.is_deserted() {
-      not @rooms.has(other)
+      not @tables.has(other)
     } else {
-      identical(@rooms.get(other), (old @rooms).get(other))
+      identical(@tables.get(other), (old @tables).get(other))
     }
   }
 
-  if name == main_name or not @room_named(name).is_deserted() { return }
-  @rooms.remove(name)
+  if name == main_name or not @table_named(name).is_deserted() { return }
+  @tables.remove(name)
   @openers.edit_value(openers => openers.retain((other, _) => other != name))
 }

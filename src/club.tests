@@ -9,7 +9,7 @@ test "a player doesn't pay in memory for the backlogs of watchers who have stopp
     _ = shared_state.change(Shared, (club, tx) => club.connect(edit tx))
   }
 
-  everyone = shared_state.read(Shared, club => club.room_of(player).present)
+  everyone = shared_state.read(Shared, club => club.table_of(player).present)
   for _ in 0..30 {
     shared_state.change(
       Shared,
@@ -21,7 +21,7 @@ test "a player doesn't pay in memory for the backlogs of watchers who have stopp
     shared_state.change(Shared, (club, tx) => club.join(edit tx, player, "ann"))
   })
 
-  expect shared_state.read(Shared, club => club.room_of(player).seat_of(player)) == 0
+  expect shared_state.read(Shared, club => club.table_of(player).seat_of(player)) == 0
 }
 
 test "somebody who is 64 KB behind as they take or leave a seat stays, and misses no key"

@@ -29,9 +29,9 @@ test "after a panic, the turn clock tries again" with Shared = club.new(3, 10s) 
   tasks.cancel_when(
     () => {
       _ = tasks.sleep(14s)
-      expect shared_state.read(Shared, state => state.room_of(bob).latest_game().turn) == 0
+      expect shared_state.read(Shared, state => state.table_of(bob).latest_game().turn) == 0
       _ = tasks.sleep(3s)
-      expect shared_state.read(Shared, state => state.room_of(bob).latest_game().turn) == 1
+      expect shared_state.read(Shared, state => state.table_of(bob).latest_game().turn) == 1
     },
     () => with Clock = FaultyClock { from: start + 9s, until: start + 15s } { keep_time() },
   )
@@ -73,7 +73,7 @@ test "a panic at one table doesn't stop the clock at another"
   tasks.cancel_when(
     () => {
       _ = tasks.sleep(3.5s)
-      expect shared_state.read(Shared, state => state.room_of(di).latest_game().turn) == 1
+      expect shared_state.read(Shared, state => state.table_of(di).latest_game().turn) == 1
     },
     () => with Clock = ClockFaultyAtMain {} { keep_time() },
   )

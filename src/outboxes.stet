@@ -1,6 +1,6 @@
 // What each client has yet to be sent. Only a client's own task writes to its socket, so its
 // messages stay in order, and one that reads slowly delays nobody else.
-import shared_state { Queue, Table, Tx, Visitor }
+import shared_state { Queue, Tx, Visitor }
 import tasks
 
 const max_backlog = 64 << 10  // of news, and as much again of remarks
@@ -25,7 +25,10 @@ type Kind = reply | remark | news_for_player | news_for_watcher
 // If `is_last` is set, the connection ends once the text is sent.
 pub data Delivery { text: Text, is_last: Bool = false }
 
-pub type Outboxes { boxes: Table<Client, Outbox> = Table(), pub readonly opened: Int = 0 }
+pub type Outboxes {
+  boxes: shared_state.Table<Client, Outbox> = shared_state.Table(),
+  pub readonly opened: Int = 0,
+}
   claim every client: Client { not @boxes.has(client) or Int(client) <= @opened }
   claim every method { @opened >= old @opened }
 

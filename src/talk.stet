@@ -11,7 +11,7 @@ import ./command { Command }
 import ./game
 import ./grid
 import ./outboxes { Client, Outboxes }
-import ./room { Room }
+import ./table { Table }
 import ./view
 import ./words { WordList }
 
@@ -195,7 +195,7 @@ fn answer(client: Client, address: Str, line: [u8], list: WordList) {
     advice: Text = match e {
       command.Mistake(mistake) => mistake.advice
       club.Refusal(refusal) => refusal.advice
-      room.Refusal(refusal) => refusal.advice
+      table.Refusal(refusal) => refusal.advice
       game.Refusal(refusal) => refusal.advice
       grid.Refusal(refusal) => refusal.advice
     }
@@ -236,16 +236,16 @@ fn obey(
   claim if (old club).is_connected(client) { club.tells_only_table_of(old club, client) }
 
   // The game is only ever changed in this client's name, and as it asked.
-  claim before Room.play(_, _, _, _, player, move) { player == client and request == :move(move) }
-  claim before Room.leave(_, _, _, player) { player == client and request is :leave }
-  claim before Room.rejoin(_, _, _, player, guess) {
+  claim before Table.play(_, _, _, _, player, move) { player == client and request == :move(move) }
+  claim before Table.leave(_, _, _, player) { player == client and request is :leave }
+  claim before Table.rejoin(_, _, _, player, guess) {
     player == client and request == :rejoin(guess)
   }
 
-  claim before Room.join(_, _, _, player, name) { player == client and request == :join(name) }
+  claim before Table.join(_, _, _, player, name) { player == client and request == :join(name) }
 
   // Nobody speaks for somebody else. Talking changes no seat, game or clock, and cuts nobody off.
-  claim before Room.say(_, _, _, speaker, remark) { speaker == client and request == :say(remark) }
+  claim before Table.say(_, _, _, speaker, remark) { speaker == client and request == :say(remark) }
   claim if request is :say(_) {
     club.plays_as(old club) and club.outboxes.endangers_nobody((old club).outboxes)
   }
@@ -257,9 +257,9 @@ fn obey(
     :leave => club.leave(edit tx, client)
     :start => club.start(edit tx, client)
     :move(move) => club.play(edit tx, list, client, move)
-    :board => club.tell(edit tx, client, view.position(club.room_of(client).latest_game()))
-    :owls => club.tell(edit tx, client, view.readings(club.room_of(client).latest_game()))
-    :paid => club.tell(edit tx, client, view.all_payments(club.room_of(client).latest_game()))
+    :board => club.tell(edit tx, client, view.position(club.table_of(client).latest_game()))
+    :owls => club.tell(edit tx, client, view.readings(club.table_of(client).latest_game()))
+    :paid => club.tell(edit tx, client, view.all_payments(club.table_of(client).latest_game()))
     :open(name, side) => club.open(edit tx, client, address, name, side)
     :go(name) => club.go(edit tx, client, name)
     :tables => club.tell(edit tx, client, club.listing(client))

@@ -1,6 +1,6 @@
-// What players call a table: who is at it, who has a seat, the game and its clock.
+// One table: who is at it, who has a seat, the game and its clock.
 import shared_state { Tx }
-import ./command { Name, PlayerName, Remark }
+import ./command { PlayerName, Remark }
 import ./game { Game, Move, is_retired, is_skipped, max_players, min_players }
 import ./grid { Side }
 import ./outboxes { Client, Outboxes }
@@ -24,14 +24,14 @@ spec fn Seat.chances(self) -> Int {
   if @key is none { 0 } else if @missed_last_turn { 1 } else { 2 }
 }
 
-pub type Room {
+pub type Table {
   pub readonly side: Side,
   pub readonly turn_time: Duration,
   // The connections that are at this table, with a seat or without.
   pub readonly present: Set<Client> = Set(),
   seats: List<Seat> = [],
   // A game stays here after it ends, for people to look at. It's frozen because every change to
-  // the room would copy it otherwise.
+  // the table would copy it otherwise.
   game: Frozen<Game>? = none,
   // When the turn runs out.
   deadline: MonotonicTime? = none,
@@ -162,42 +162,42 @@ spec fn keeps_holders(before: [Seat], after: [Seat]) -> Bool {
 }
 
 // Says that the other connections' seats are as they were, unless the game has just ended.
-pub spec fn Room.spares_others(self, before: Room, client: Client) -> Bool {
+pub spec fn Table.spares_others(self, before: Table, client: Client) -> Bool {
   (before.is_playing() and not @is_playing())
     or every seat in before.seats { seat.client == client or @seats.has(seat) }
 }
 
 // Says that nobody who had a seat in `was`, or has one now, has been cut off.
-spec fn Room.keeps_players(self, was: Room, before: Outboxes, after: Outboxes) -> Bool {
+spec fn Table.keeps_players(self, was: Table, before: Outboxes, after: Outboxes) -> Bool {
   every client: Client {
     if after.cuts_off(before, client) { not was.seats_client(client) and not @seats_client(client) }
   }
 }
 
-pub spec fn Room.goes_on_from(self, before: Room) -> Bool {
+pub spec fn Table.goes_on_from(self, before: Table) -> Bool {
   if before.game is some(was) and was.ending() is none {
     @game is some(game) and (identical(game, was) or game.steps_left() < was.steps_left())
   }
 }
 
 // Says that the seats, the game and the clock are as they were, whoever has come or gone.
-pub spec fn Room.plays_as(self, before: Room) -> Bool {
+pub spec fn Table.plays_as(self, before: Table) -> Bool {
   identical(@seats, before.seats) and identical(@game, before.game) and @deadline == before.deadline
 }
 
-pub spec fn Room.is_free(self) -> Bool { @seats.is_empty() }
+pub spec fn Table.is_free(self) -> Bool { @seats.is_empty() }
 
-pub spec fn Room.is_new(self) -> Bool { @seats.is_empty() and @game is none }
+pub spec fn Table.is_new(self) -> Bool { @seats.is_empty() and @game is none }
 
-pub spec fn Room.seats_client(self, client: Client) -> Bool {
+pub spec fn Table.seats_client(self, client: Client) -> Bool {
   any seat in @seats { seat.client == client }
 }
 
-pub spec fn Room.seats_others(self, client: Client) -> Bool {
+pub spec fn Table.seats_others(self, client: Client) -> Bool {
   any seat in @seats { seat.client != client }
 }
 
-pub spec fn Room.opens_to(self, guess: Guess) -> Bool {
+pub spec fn Table.opens_to(self, guess: Guess) -> Bool {
   any seat in @seats { seat.opens_to(guess) }
 }
 
@@ -210,46 +210,46 @@ pub table Refusal | advice: Str {
   no_game         | "no game is being played."
 }
 
-pub fn Room.new(side: Side, turn_time: Duration) -> Room { Room { side, turn_time } }
+pub fn Table.new(side: Side, turn_time: Duration) -> Table { Table { side, turn_time } }
 
-pub fn Room.seat_of(self, client: Client) -> Size? {
+pub fn Table.seat_of(self, client: Client) -> Size? {
   @seats.find_where(seat => seat.client == client)
 }
 
-pub fn Room.seat_for(self, guess: Guess) -> Size? {
+pub fn Table.seat_for(self, guess: Guess) -> Size? {
   claim (result is not none) == @opens_to(guess)
   claim if result is some(at) { at < @seats.size and @seats[at].opens_to(guess) }
 
   @seats.find_where(seat => seat.key is some(key) and key.fits(guess))
 }
 
-pub fn Room.latest_game(self) -> read Game {
+pub fn Table.latest_game(self) -> read Game {
   claim if @game is some(game) { succeeds and identical(result, game) } else { fails }
 
   @game else fail Refusal.no_game
 }
 
-fn Room.game_in_play(self) -> read Game? {
+fn Table.game_in_play(self) -> read Game? {
   claim (result is none) == (turn_of(@game) is none)
   claim if result is some(game) { @game is some(kept) and identical(game, kept) }
 
   if @game is some(game) and game.ending() is none { game } else { none }
 }
 
-pub fn Room.is_playing(self) -> Bool {
+pub fn Table.is_playing(self) -> Bool {
   claim result == (turn_of(@game) is not none)
 
   @game_in_play() is not none
 }
 
-pub fn Room.is_deserted(self) -> Bool {
+pub fn Table.is_deserted(self) -> Bool {
   claim result == (@present.is_empty() and turn_of(@game) is none)
   claim if result { @is_free() }
 
   @present.is_empty() and not @is_playing()
 }
 
-fn Room.seating(self) -> Text {
+fn Table.seating(self) -> Text {
   match @seats {
     [] => "Nobody has a seat. Type join and a name to take one.\n"
     [seat] => "Seated: {seat.name}. Waiting for another player.\n"
@@ -258,12 +258,12 @@ fn Room.seating(self) -> Text {
 }
 
 // Returns what a newcomer sees.
-pub fn Room.scene(self) -> Text {
+pub fn Table.scene(self) -> Text {
   if @game_in_play() is some(game) { view.position(game) } else { @seating() }
 }
 
 // Says who is here to play, for the list of tables. A player has a key until they're out.
-pub fn Room.summary(self) -> Text {
+pub fn Table.summary(self) -> Text {
   if @seats.is_empty() { return "free" }
   verb = if @is_playing() { "playing" } else { "seated" }
   names = @seats.filter_map(seat => if seat.key is none { none } else { seat.name[..] })
@@ -271,7 +271,7 @@ pub fn Room.summary(self) -> Text {
 }
 
 // Somebody who is taking or leaving a seat is a player too, so pass that seat in `changing`.
-fn Room.announce(self, edit outboxes: Outboxes, edit tx: Tx, text: Str, changing: [Seat] = []) {
+fn Table.announce(self, edit outboxes: Outboxes, edit tx: Tx, text: Str, changing: [Seat] = []) {
   claim any Outboxes.tell_all(_, _, clients, _, told) returned _ {
     identical(clients, @present) and told == text
   }
@@ -280,7 +280,7 @@ fn Room.announce(self, edit outboxes: Outboxes, edit tx: Tx, text: Str, changing
   outboxes.tell_all(edit tx, @present, players, text)
 }
 
-pub fn Room.say(self, edit outboxes: Outboxes, edit tx: Tx, client: Client, remark: Remark) {
+pub fn Table.say(self, edit outboxes: Outboxes, edit tx: Tx, client: Client, remark: Remark) {
   claim outboxes.differ_only_among(old outboxes, @present)
   claim outboxes.endangers_nobody(old outboxes)
 
@@ -305,13 +305,13 @@ pub fn Room.say(self, edit outboxes: Outboxes, edit tx: Tx, client: Client, rema
   outboxes.pass_on_remark(edit tx, @present, "{speaker} says: {remark}\n")
 }
 
-pub fn Room.admit(edit self, client: Client) {
+pub fn Table.admit(edit self, client: Client) {
   claim @plays_as(old self)
 
   @present.add(client)
 }
 
-pub fn Room.see_off(edit self, client: Client) {
+pub fn Table.see_off(edit self, client: Client) {
   proved require not @seats_client(client)
   claim @plays_as(old self)
 
@@ -319,7 +319,7 @@ pub fn Room.see_off(edit self, client: Client) {
 }
 
 // During a game, the seat is kept for its player, whose clock goes on running.
-pub fn Room.disconnect(edit self, edit outboxes: Outboxes, edit tx: Tx, client: Client) {
+pub fn Table.disconnect(edit self, edit outboxes: Outboxes, edit tx: Tx, client: Client) {
   claim outboxes.differ_only_among(old outboxes, @present)
   claim @keeps_players(self, old outboxes, outboxes)
   claim @spares_others(old self, client)
@@ -334,7 +334,7 @@ pub fn Room.disconnect(edit self, edit outboxes: Outboxes, edit tx: Tx, client: 
   @announce(edit outboxes, edit tx, "{@seats[at].name} has lost the connection.\n")
 }
 
-pub fn Room.join(
+pub fn Table.join(
   edit self,
   edit outboxes: Outboxes,
   edit tx: Tx,
@@ -378,7 +378,7 @@ pub fn Room.join(
 
 // The seat's old connection may still seem to be open, so this takes over from it. A wrong key ends
 // the connection.
-pub fn Room.rejoin(edit self, edit outboxes: Outboxes, edit tx: Tx, client: Client, guess: Guess) {
+pub fn Table.rejoin(edit self, edit outboxes: Outboxes, edit tx: Tx, client: Client, guess: Guess) {
   proved require @present.has(client)
   claim outboxes.differ_only_among(old outboxes, @present)
   claim @keeps_players(self, old outboxes, outboxes)
@@ -414,7 +414,7 @@ pub fn Room.rejoin(edit self, edit outboxes: Outboxes, edit tx: Tx, client: Clie
   @announce(edit outboxes, edit tx, "{@seats[at].name} is back.\n")
 }
 
-pub fn Room.start(edit self, edit outboxes: Outboxes, edit tx: Tx, client: Client) {
+pub fn Table.start(edit self, edit outboxes: Outboxes, edit tx: Tx, client: Client) {
   claim outboxes.differ_only_among(old outboxes, @present)
   claim @keeps_players(old self, old outboxes, outboxes)
   claim succeeds
@@ -429,7 +429,7 @@ pub fn Room.start(edit self, edit outboxes: Outboxes, edit tx: Tx, client: Clien
   @begin(edit outboxes, edit tx, @seats, "{@seats[at].name} starts the game.")
 }
 
-fn Room.begin(edit self, edit outboxes: Outboxes, edit tx: Tx, take seats: List<Seat>, news: Str) {
+fn Table.begin(edit self, edit outboxes: Outboxes, edit tx: Tx, take seats: List<Seat>, news: Str) {
   proved require not @is_playing()
   proved require min_players <= seats.size <= max_players
     and are_separate(seats)
@@ -442,7 +442,7 @@ fn Room.begin(edit self, edit outboxes: Outboxes, edit tx: Tx, take seats: List<
   @publish(edit outboxes, edit tx, game, seats, "{news} Each turn may take {@turn_time}.\n")
 }
 
-pub fn Room.play(
+pub fn Table.play(
   edit self,
   edit outboxes: Outboxes,
   edit tx: Tx,
@@ -458,7 +458,7 @@ pub fn Room.play(
     (old self).game_in_play() is some(before) and (old @seats)[before.turn].client == client
   }
 
-  // Their move is accepted if the game accepts it, and the room keeps and shows what comes of it.
+  // Their move is accepted if the game accepts it, and the table keeps and shows what comes of it.
   claim if (old self).game_in_play() is some(before)
       and (old @seats)[before.turn].client == client {
     if after_move(before, list, move) returns after {
@@ -489,7 +489,7 @@ pub fn Room.play(
   @publish(edit outboxes, edit tx, game, @seats, view.move(@seats[at].name, move) + payments)
 }
 
-// Only the claim on Room.play calls this. Keep it apart from the code that it checks.
+// Only the claim on Table.play calls this. Keep it apart from the code that it checks.
 fn after_move(game: Game, list: WordList, move: Move) -> Game {
   var after = copy game
   after.play(list, game.turn, move)
@@ -497,7 +497,7 @@ fn after_move(game: Game, list: WordList, move: Move) -> Game {
 }
 
 // A turn that has run out counts as a pass. A player who misses two in a row is out.
-pub fn Room.enforce_deadline(edit self, edit outboxes: Outboxes, edit tx: Tx, now: MonotonicTime) {
+pub fn Table.enforce_deadline(edit self, edit outboxes: Outboxes, edit tx: Tx, now: MonotonicTime) {
   claim outboxes.differ_only_among(old outboxes, @present)
   claim @keeps_players(old self, old outboxes, outboxes)
 
@@ -548,7 +548,7 @@ pub fn Room.enforce_deadline(edit self, edit outboxes: Outboxes, edit tx: Tx, no
   )
 }
 
-pub fn Room.leave(edit self, edit outboxes: Outboxes, edit tx: Tx, client: Client) {
+pub fn Table.leave(edit self, edit outboxes: Outboxes, edit tx: Tx, client: Client) {
   claim outboxes.differ_only_among(old outboxes, @present)
   claim @keeps_players(old self, old outboxes, outboxes)
   claim succeeds == any seat in old @seats { seat.client == client }
@@ -563,7 +563,7 @@ pub fn Room.leave(edit self, edit outboxes: Outboxes, edit tx: Tx, client: Clien
   @vacate(edit outboxes, edit tx, @seat_of(client) else fail Refusal.not_seated)
 }
 
-fn Room.vacate(edit self, edit outboxes: Outboxes, edit tx: Tx, at: Size) {
+fn Table.vacate(edit self, edit outboxes: Outboxes, edit tx: Tx, at: Size) {
   proved require at < @seats.size
   claim outboxes.differ_only_among(old outboxes, @present)
   claim if not (old self).is_playing() { @seats == (old @seats).without(at) }
@@ -580,7 +580,7 @@ fn Room.vacate(edit self, edit outboxes: Outboxes, edit tx: Tx, at: Size) {
   }
 }
 
-fn Room.retire(edit self, edit outboxes: Outboxes, edit tx: Tx, at: Size, news: Str) {
+fn Table.retire(edit self, edit outboxes: Outboxes, edit tx: Tx, at: Size, news: Str) {
   proved require @is_playing() and at < @seats.size
   claim outboxes.differ_only_among(old outboxes, @present)
 
@@ -593,12 +593,12 @@ fn Room.retire(edit self, edit outboxes: Outboxes, edit tx: Tx, at: Size, news: 
 
 // Says that a message to everyone at the table ended with this game's board, scores and status.
 spec fn is_shown(game: Game) -> Bool {
-  any Room.announce(text: text) returned _ { text.ends_with(view.position(game)) }
+  any Table.announce(text: text) returned _ { text.ends_with(view.position(game)) }
 }
 
-// Makes this the room's game, and shows it to everyone here. The seats change along with it, so
+// Makes this the table's game, and shows it to everyone here. The seats change along with it, so
 // that the two always match. When a game ends, its seats are freed.
-fn Room.publish(
+fn Table.publish(
   edit self,
   edit outboxes: Outboxes,
   edit tx: Tx,
