@@ -75,7 +75,7 @@ pub type Table {
     if turn_of(@game) is some(turn) and turn_of(old @game) == turn { @deadline == old @deadline }
   }
 
-  claim every method except [play, publish] {
+  claim every method except [play, reseat, publish] {
     every at, was in old @seats {
       if was.missed_last_turn {
         @seats.is_empty() or (at < @seats.size and @seats[at].missed_last_turn)
@@ -84,7 +84,7 @@ pub type Table {
   }
 
   // Only a rejoin gives a seat to another connection, and a seat never gets another key.
-  claim every method except [rejoin, begin, publish] { keeps_holders(old @seats, @seats) }
+  claim every method except [rejoin, begin, reseat, publish] { keeps_holders(old @seats, @seats) }
 
 pub table Refusal | advice: Str {
   already_seated  | "you already have a seat."
@@ -134,17 +134,17 @@ pub fn Table.is_deserted(self) -> Bool {
   @present.is_empty() and not @is_playing()
 }
 
-fn Table.seating(self) -> Text {
-  match @seats {
+fn seating(seats: [Seat]) -> Text {
+  match seats {
     [] => "Nobody has a seat. Type join and a name to take one.\n"
     [seat] => "Seated: {seat.name}. Waiting for another player.\n"
-    else => "Seated: {@seats.map(seat => seat.name).join(", ")}. Any of them can type start.\n"
+    else => "Seated: {seats.map(seat => seat.name).join(", ")}. Any of them can type start.\n"
   }
 }
 
 // Returns what a newcomer sees.
 pub fn Table.scene(self) -> Text {
-  if @game_in_play() is some(game) { view.position(game) } else { @seating() }
+  if @game_in_play() is some(game) { view.position(game) } else { seating(@seats) }
 }
 
 // Says who is here to play, for the list of tables. A player has a key until they're out.
@@ -155,13 +155,14 @@ pub fn Table.summary(self) -> Text {
   "{verb} {names.join(", ")}"
 }
 
-// Somebody who is taking or leaving a seat is a player too, so pass that seat in `changing`.
-fn Table.announce(self, edit outboxes: Outboxes, edit tx: Tx, text: Str, changing: [Seat] = []) {
+// Tells everyone here of a change that `reseat` or `publish` is about to make. Whoever has a seat
+// on either side of it is a player, and so is never cut off for being behind.
+fn Table.announce(self, edit outboxes: Outboxes, edit tx: Tx, new_seats: [Seat], text: Str) {
   claim any Outboxes.tell_all(_, _, clients, _, told) returned _ {
     identical(clients, @present) and told == text
   }
 
-  players = @seats.filter_map(seat => seat.client) + changing.filter_map(seat => seat.client)
+  players = @seats.filter_map(seat => seat.client) + new_seats.filter_map(seat => seat.client)
   outboxes.tell_all(edit tx, @present, players, text)
 }
 
@@ -215,8 +216,9 @@ pub fn Table.disconnect(edit self, edit outboxes: Outboxes, edit tx: Tx, client:
 
   at = @seat_of(client) else return
   if not @is_playing() { return @vacate(edit outboxes, edit tx, at) }
-  @seats[at].client = none
-  @announce(edit outboxes, edit tx, "{@seats[at].name} has lost the connection.\n")
+  var seats = copy @seats
+  seats[at].client = none
+  @reseat(edit outboxes, edit tx, seats, "{@seats[at].name} has lost the connection.\n")
 }
 
 pub fn Table.join(
@@ -253,8 +255,7 @@ pub fn Table.join(
   key = seat_key.issue(edit outboxes, edit tx, client)
   seats = @seats + [Seat { name, client, key }]
   if seats.size < max_players {
-    @seats = seats
-    @announce(edit outboxes, edit tx, "{name} sits down. {@seating()}")
+    @reseat(edit outboxes, edit tx, seats, "{name} sits down. {seating(seats)}")
   } else {
     // Otherwise eight idle clients could keep everyone else from ever playing.
     @begin(edit outboxes, edit tx, seats, "{name} takes the last seat, and the game starts.")
@@ -292,11 +293,12 @@ pub fn Table.rejoin(edit self, edit outboxes: Outboxes, edit tx: Tx, client: Cli
   at = @seat_for(guess)
     else return outboxes.dismiss(edit tx, client, "That key doesn't fit any seat. Goodbye.\n")
 
-  if replace(edit @seats[at].client, client) is some(previous) {
+  var seats = copy @seats
+  if replace(edit seats[at].client, client) is some(previous) {
     outboxes.dismiss(edit tx, previous, "You've rejoined from somewhere else. Goodbye.\n")
   }
 
-  @announce(edit outboxes, edit tx, "{@seats[at].name} is back.\n")
+  @reseat(edit outboxes, edit tx, seats, "{@seats[at].name} is back.\n")
 }
 
 pub fn Table.start(edit self, edit outboxes: Outboxes, edit tx: Tx, client: Client) {
@@ -453,8 +455,9 @@ fn Table.vacate(edit self, edit outboxes: Outboxes, edit tx: Tx, at: Size) {
   if @is_playing() {
     @retire(edit outboxes, edit tx, at, "{@seats[at].name} leaves the game.\n")
   } else {
-    seat = @seats.remove(at)
-    @announce(edit outboxes, edit tx, "{seat.name} leaves. {@seating()}", changing: [seat])
+    var seats = copy @seats
+    seat = seats.remove(at)
+    @reseat(edit outboxes, edit tx, seats, "{seat.name} leaves. {seating(seats)}")
   }
 }
 
@@ -467,6 +470,29 @@ fn Table.retire(edit self, edit outboxes: Outboxes, edit tx: Tx, at: Size, news:
   seats[at].client = none
   seats[at].key = none
   @publish(edit outboxes, edit tx, game, seats, news)
+}
+
+// Makes these the table's seats, and tells everyone here. The game and its clock stay as they are.
+fn Table.reseat(
+  edit self,
+  edit outboxes: Outboxes,
+  edit tx: Tx,
+  take seats: List<Seat>,
+  news: Str,
+) {
+  proved require are_separate(seats) and are_among(seats, @present)
+  proved require if @game_in_play() is some(game) {
+    seats_match(seats, game)
+  } else {
+    seats.size < max_players and are_waiting(seats)
+  }
+
+  claim outboxes.differ_only_among(old outboxes, @present)
+  claim @keeps_players(old self, old outboxes, outboxes)
+  claim @seats == seats
+
+  @announce(edit outboxes, edit tx, seats, news)
+  @seats = seats
 }
 
 // Makes this the table's game, and shows it to everyone here. The seats change along with it, so
@@ -487,9 +513,9 @@ fn Table.publish(
   claim is_shown(game)
 
   is_new_turn = @game_in_play()?.turn != game.turn
-  @announce(edit outboxes, edit tx, "{news}{view.position(game)}", changing: seats)
+  @announce(edit outboxes, edit tx, seats, "{news}{view.position(game)}")
   if game.ending() is not none {
-    @announce(edit outboxes, edit tx, "Type join and a name to play again.\n", changing: seats)
+    @announce(edit outboxes, edit tx, seats, "Type join and a name to play again.\n")
     @seats.clear()
     @deadline = none
   } else {
