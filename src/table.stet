@@ -97,100 +97,6 @@ pub table Refusal | advice: Str {
 
 pub fn Table.new(side: Side, turn_time: Duration) -> Table { Table { side, turn_time } }
 
-pub fn Table.seat_of(self, client: Client) -> Size? {
-  @seats.find_where(seat => seat.client == client)
-}
-
-pub fn Table.seat_for(self, guess: Guess) -> Size? {
-  claim (result is not none) == @opens_to(guess)
-  claim if result is some(at) { at < @seats.size and @seats[at].opens_to(guess) }
-
-  @seats.find_where(seat => seat.key is some(key) and key.fits(guess))
-}
-
-pub fn Table.latest_game(self) -> read Game {
-  claim if @game is some(game) { succeeds and identical(result, game) } else { fails }
-
-  @game else fail Refusal.no_game
-}
-
-fn Table.game_in_play(self) -> read Game? {
-  claim (result is none) == (turn_of(@game) is none)
-  claim if result is some(game) { @game is some(kept) and identical(game, kept) }
-
-  if @game is some(game) and game.ending() is none { game } else { none }
-}
-
-pub fn Table.is_playing(self) -> Bool {
-  claim result == (turn_of(@game) is not none)
-
-  @game_in_play() is not none
-}
-
-pub fn Table.is_deserted(self) -> Bool {
-  claim result == (@present.is_empty() and turn_of(@game) is none)
-  claim if result { @is_free() }
-
-  @present.is_empty() and not @is_playing()
-}
-
-fn seating(seats: [Seat]) -> Text {
-  match seats {
-    [] => "Nobody has a seat. Type join and a name to take one.\n"
-    [seat] => "Seated: {seat.name}. Waiting for another player.\n"
-    else => "Seated: {seats.map(seat => seat.name).join(", ")}. Any of them can type start.\n"
-  }
-}
-
-// Returns what a newcomer sees.
-pub fn Table.scene(self) -> Text {
-  if @game_in_play() is some(game) { view.position(game) } else { seating(@seats) }
-}
-
-// Says who is here to play, for the list of tables. A player has a key until they're out.
-pub fn Table.summary(self) -> Text {
-  if @seats.is_empty() { return "free" }
-  verb = if @is_playing() { "playing" } else { "seated" }
-  names = @seats.filter_map(seat => if seat.key is none { none } else { seat.name[..] })
-  "{verb} {names.join(", ")}"
-}
-
-// Tells everyone here of a change that `reseat` or `publish` is about to make. Whoever has a seat
-// on either side of it is a player, and so is never cut off for being behind.
-fn Table.announce(self, edit outboxes: Outboxes, edit tx: Tx, new_seats: [Seat], text: Str) {
-  claim any Outboxes.tell_all(_, _, clients, _, told) returned _ {
-    identical(clients, @present) and told == text
-  }
-
-  players = @seats.filter_map(seat => seat.client) + new_seats.filter_map(seat => seat.client)
-  outboxes.tell_all(edit tx, @present, players, text)
-}
-
-pub fn Table.say(self, edit outboxes: Outboxes, edit tx: Tx, client: Client, remark: Remark) {
-  claim outboxes.differ_only_among(old outboxes, @present)
-  claim outboxes.endangers_nobody(old outboxes)
-
-  // It goes to the whole table, under the name of the seat that this connection holds.
-  claim Outboxes.pass_on_remark.calls.size == 1
-  claim before Outboxes.pass_on_remark(_, _, clients, line) {
-    identical(clients, @present)
-      and (@seats_client(client) or line == "A watcher says: {remark}\n")
-      and every seat in @seats {
-        seat.client != client or line == "{seat.name} says: {remark}\n"
-      }
-  }
-
-  // Nothing in it can start another line, or move a terminal's cursor.
-  claim before Outboxes.pass_on_remark(_, _, _, line) {
-    every at, byte in line.bytes {
-      if at == line.size - 1 { byte == '\n' } else { ' ' <= byte <= '~' }
-    }
-  }
-
-  speaker: Str = if @seat_of(client) is some(at) { @seats[at].name } else { "A watcher" }
-  outboxes.pass_on_remark(edit tx, @present, "{speaker} says: {remark}\n")
-}
-
 pub fn Table.admit(edit self, client: Client) {
   claim @plays_as(old self)
 
@@ -202,23 +108,6 @@ pub fn Table.see_off(edit self, client: Client) {
   claim @plays_as(old self)
 
   @present.swap_remove(client)
-}
-
-// During a game, the seat is kept for its player, whose clock goes on running.
-pub fn Table.disconnect(edit self, edit outboxes: Outboxes, edit tx: Tx, client: Client) {
-  claim outboxes.differ_only_among(old outboxes, @present)
-  claim @keeps_players(self, old outboxes, outboxes)
-  claim @spares_others(old self, client)
-  claim every seat in @seats { seat.client != client }
-  claim if (old self).is_playing() {
-    every at, was in old @seats { @seats[at].key == was.key }
-  }
-
-  at = @seat_of(client) else return
-  if not @is_playing() { return @vacate(edit outboxes, edit tx, at) }
-  var seats = copy @seats
-  seats[at].client = none
-  @reseat(edit outboxes, edit tx, seats, "{@seats[at].name} has lost the connection.\n")
 }
 
 pub fn Table.join(
@@ -316,19 +205,6 @@ pub fn Table.start(edit self, edit outboxes: Outboxes, edit tx: Tx, client: Clie
   @begin(edit outboxes, edit tx, @seats, "{@seats[at].name} starts the game.")
 }
 
-fn Table.begin(edit self, edit outboxes: Outboxes, edit tx: Tx, take seats: List<Seat>, news: Str) {
-  proved require not @is_playing()
-  proved require min_players <= seats.size <= max_players
-    and are_separate(seats)
-    and are_among(seats, @present)
-    and are_waiting(seats)
-  claim outboxes.differ_only_among(old outboxes, @present)
-  claim @is_playing() and @seats == seats
-
-  game = Game.new(@side, seats.map(seat => Text(seat.name)))
-  @publish(edit outboxes, edit tx, game, seats, "{news} Each turn may take {@turn_time}.\n")
-}
-
 pub fn Table.play(
   edit self,
   edit outboxes: Outboxes,
@@ -374,6 +250,63 @@ pub fn Table.play(
   @seats[at].missed_last_turn = false
   payments = view.payments(game, game.ledger.paid[paid_before..])
   @publish(edit outboxes, edit tx, game, @seats, view.move(@seats[at].name, move) + payments)
+}
+
+pub fn Table.leave(edit self, edit outboxes: Outboxes, edit tx: Tx, client: Client) {
+  claim outboxes.differ_only_among(old outboxes, @present)
+  claim @keeps_players(old self, old outboxes, outboxes)
+  claim succeeds == any seat in old @seats { seat.client == client }
+  claim @spares_others(old self, client)
+  claim every seat in @seats { seat.client != client }
+  claim every at, seat in old @seats {
+    if seat.client == client and (old self).game_in_play() is some(before) {
+      @game is some(game) and is_retired(before, game, at) and is_shown(game)
+    }
+  }
+
+  @vacate(edit outboxes, edit tx, @seat_of(client) else fail Refusal.not_seated)
+}
+
+pub fn Table.say(self, edit outboxes: Outboxes, edit tx: Tx, client: Client, remark: Remark) {
+  claim outboxes.differ_only_among(old outboxes, @present)
+  claim outboxes.endangers_nobody(old outboxes)
+
+  // It goes to the whole table, under the name of the seat that this connection holds.
+  claim Outboxes.pass_on_remark.calls.size == 1
+  claim before Outboxes.pass_on_remark(_, _, clients, line) {
+    identical(clients, @present)
+      and (@seats_client(client) or line == "A watcher says: {remark}\n")
+      and every seat in @seats {
+        seat.client != client or line == "{seat.name} says: {remark}\n"
+      }
+  }
+
+  // Nothing in it can start another line, or move a terminal's cursor.
+  claim before Outboxes.pass_on_remark(_, _, _, line) {
+    every at, byte in line.bytes {
+      if at == line.size - 1 { byte == '\n' } else { ' ' <= byte <= '~' }
+    }
+  }
+
+  speaker: Str = if @seat_of(client) is some(at) { @seats[at].name } else { "A watcher" }
+  outboxes.pass_on_remark(edit tx, @present, "{speaker} says: {remark}\n")
+}
+
+// During a game, the seat is kept for its player, whose clock goes on running.
+pub fn Table.disconnect(edit self, edit outboxes: Outboxes, edit tx: Tx, client: Client) {
+  claim outboxes.differ_only_among(old outboxes, @present)
+  claim @keeps_players(self, old outboxes, outboxes)
+  claim @spares_others(old self, client)
+  claim every seat in @seats { seat.client != client }
+  claim if (old self).is_playing() {
+    every at, was in old @seats { @seats[at].key == was.key }
+  }
+
+  at = @seat_of(client) else return
+  if not @is_playing() { return @vacate(edit outboxes, edit tx, at) }
+  var seats = copy @seats
+  seats[at].client = none
+  @reseat(edit outboxes, edit tx, seats, "{@seats[at].name} has lost the connection.\n")
 }
 
 // A turn that has run out counts as a pass. A player who misses two in a row is out.
@@ -428,19 +361,17 @@ pub fn Table.enforce_deadline(edit self, edit outboxes: Outboxes, edit tx: Tx, n
   )
 }
 
-pub fn Table.leave(edit self, edit outboxes: Outboxes, edit tx: Tx, client: Client) {
+fn Table.begin(edit self, edit outboxes: Outboxes, edit tx: Tx, take seats: List<Seat>, news: Str) {
+  proved require not @is_playing()
+  proved require min_players <= seats.size <= max_players
+    and are_separate(seats)
+    and are_among(seats, @present)
+    and are_waiting(seats)
   claim outboxes.differ_only_among(old outboxes, @present)
-  claim @keeps_players(old self, old outboxes, outboxes)
-  claim succeeds == any seat in old @seats { seat.client == client }
-  claim @spares_others(old self, client)
-  claim every seat in @seats { seat.client != client }
-  claim every at, seat in old @seats {
-    if seat.client == client and (old self).game_in_play() is some(before) {
-      @game is some(game) and is_retired(before, game, at) and is_shown(game)
-    }
-  }
+  claim @is_playing() and @seats == seats
 
-  @vacate(edit outboxes, edit tx, @seat_of(client) else fail Refusal.not_seated)
+  game = Game.new(@side, seats.map(seat => Text(seat.name)))
+  @publish(edit outboxes, edit tx, game, seats, "{news} Each turn may take {@turn_time}.\n")
 }
 
 fn Table.vacate(edit self, edit outboxes: Outboxes, edit tx: Tx, at: Size) {
@@ -524,4 +455,73 @@ fn Table.publish(
   }
 
   @game = Frozen.of(game)
+}
+
+// Tells everyone here of a change that `reseat` or `publish` is about to make. Whoever has a seat
+// on either side of it is a player, and so is never cut off for being behind.
+fn Table.announce(self, edit outboxes: Outboxes, edit tx: Tx, new_seats: [Seat], text: Str) {
+  claim any Outboxes.tell_all(_, _, clients, _, told) returned _ {
+    identical(clients, @present) and told == text
+  }
+
+  players = @seats.filter_map(seat => seat.client) + new_seats.filter_map(seat => seat.client)
+  outboxes.tell_all(edit tx, @present, players, text)
+}
+
+pub fn Table.seat_of(self, client: Client) -> Size? {
+  @seats.find_where(seat => seat.client == client)
+}
+
+pub fn Table.seat_for(self, guess: Guess) -> Size? {
+  claim (result is not none) == @opens_to(guess)
+  claim if result is some(at) { at < @seats.size and @seats[at].opens_to(guess) }
+
+  @seats.find_where(seat => seat.key is some(key) and key.fits(guess))
+}
+
+pub fn Table.latest_game(self) -> read Game {
+  claim if @game is some(game) { succeeds and identical(result, game) } else { fails }
+
+  @game else fail Refusal.no_game
+}
+
+fn Table.game_in_play(self) -> read Game? {
+  claim (result is none) == (turn_of(@game) is none)
+  claim if result is some(game) { @game is some(kept) and identical(game, kept) }
+
+  if @game is some(game) and game.ending() is none { game } else { none }
+}
+
+pub fn Table.is_playing(self) -> Bool {
+  claim result == (turn_of(@game) is not none)
+
+  @game_in_play() is not none
+}
+
+pub fn Table.is_deserted(self) -> Bool {
+  claim result == (@present.is_empty() and turn_of(@game) is none)
+  claim if result { @is_free() }
+
+  @present.is_empty() and not @is_playing()
+}
+
+// Returns what a newcomer sees.
+pub fn Table.scene(self) -> Text {
+  if @game_in_play() is some(game) { view.position(game) } else { seating(@seats) }
+}
+
+fn seating(seats: [Seat]) -> Text {
+  match seats {
+    [] => "Nobody has a seat. Type join and a name to take one.\n"
+    [seat] => "Seated: {seat.name}. Waiting for another player.\n"
+    else => "Seated: {seats.map(seat => seat.name).join(", ")}. Any of them can type start.\n"
+  }
+}
+
+// Says who is here to play, for the list of tables. A player has a key until they're out.
+pub fn Table.summary(self) -> Text {
+  if @seats.is_empty() { return "free" }
+  verb = if @is_playing() { "playing" } else { "seated" }
+  names = @seats.filter_map(seat => if seat.key is none { none } else { seat.name[..] })
+  "{verb} {names.join(", ")}"
 }
