@@ -1,18 +1,15 @@
 // Handles one connection: it carries out each line, and sends whatever is in the client's outbox.
 import net
 import rate_limit
-import shared_state { Tx }
+import shared_state
 import tasks
 import server/listener
 import server/rate
 import server/slots
 import ./club { Club, Shared }
 import ./command { Command }
-import ./game
-import ./grid
 import ./outboxes { Client, Outboxes }
-import ./table { Table }
-import ./view
+import ./requests
 import ./words { WordList }
 
 const max_line_size = 4096
@@ -61,7 +58,7 @@ fn disconnect(client: Client) {
 pub fn handle_connection(edit connection: listener.Connection, list: WordList) {
   // A connection acts only as the client that it was given, and is sent only that client's
   // messages.
-  claim before obey(client: who) { Club.connect returned who }
+  claim before requests.obey(client: who) { Club.connect returned who }
   claim before Outboxes.collect(client: who) { Club.connect returned who }
 
   address = "{connection.source()}"
@@ -87,14 +84,36 @@ fn converse(edit connection: listener.Connection, address: Str, list: WordList) 
       if not pause(edit connection, visit.client, delay) { return }
     }
 
-    while asks_for_seat(line) and not rate.spend(seat_pace, address, 1) {
-      delay = Duration.from_ms(rate.remaining(seat_pace, address).wait_ms)
-      if not pause(edit connection, visit.client, delay) { return }
+    request = requests.parse_or_advise(visit.client, line) else continue
+    if not wait_for_address(edit connection, visit.client, address, request) { return }
+    requests.answer(visit.client, address, request, list)
+  }
+}
+
+// Waits until the client's address may make this request. Returns false if the connection has to
+// end.
+fn wait_for_address(
+  edit connection: listener.Connection,
+  client: Client,
+  address: Str,
+  request: Command,
+) -> Bool {
+  limit = match request {
+    :join(_) | :rejoin(_) => seat_pace
+    :say(_) => remark_pace
+    else => return true
+  }
+
+  while not rate.spend(limit, address, 1) {
+    if request is :say(_) and is_seated(client) {
+      return pause(edit connection, client, seated_remark_delay)
     }
 
-    if is_remark(line) and not wait_to_speak(edit connection, visit.client, address) { return }
-    if not line.trim().is_empty() { answer(visit.client, address, line, list) }
+    delay = Duration.from_ms(rate.remaining(limit, address).wait_ms)
+    if not pause(edit connection, client, delay) { return false }
   }
+
+  true
 }
 
 // Returns none if there may be news to send first. Once the client has typed anything, a full
@@ -163,114 +182,6 @@ fn pause(edit connection: listener.Connection, client: Client, delay: Duration) 
   if not deliver(edit connection, client) { return false }
   connection.flush()
   tasks.sleep(delay) is :woke
-}
-
-fn asks_for_seat(line: [u8]) -> Bool {
-  request = command.parse(line) catch _ { return false }
-  request is :join(_) | :rejoin(_)
-}
-
-fn is_remark(line: [u8]) -> Bool {
-  request = command.parse(line) catch _ { return false }
-  request is :say(_)
-}
-
-// Returns false if the connection has to end.
-fn wait_to_speak(edit connection: listener.Connection, client: Client, address: Str) -> Bool {
-  while not rate.spend(remark_pace, address, 1) {
-    if is_seated(client) { return pause(edit connection, client, seated_remark_delay) }
-    delay = Duration.from_ms(rate.remaining(remark_pace, address).wait_ms)
-    if not pause(edit connection, client, delay) { return false }
-  }
-
-  true
-}
-
-// People make typing mistakes, so a bad line gets advice and the connection stays open. The
-// listener itself turns away a browser's request.
-fn answer(client: Client, address: Str, line: [u8], list: WordList) {
-  shared_state.change(Shared, (club, tx) => {
-    obey(edit club, edit tx, client, address, command.parse(line), list)
-  }) catch e {
-    advice: Text = match e {
-      command.Mistake(mistake) => mistake.advice
-      club.Refusal(refusal) => refusal.advice
-      table.Refusal(refusal) => refusal.advice
-      game.Refusal(refusal) => refusal.advice
-      grid.Refusal(refusal) => refusal.advice
-    }
-
-    shared_state.change(Shared, (club, tx) => club.tell(edit tx, client, "No: {advice}\n"))
-  }
-}
-
-fn obey(
-  edit club: Club,
-  edit tx: Tx,
-  client: Client,
-  address: Str,
-  request: Command,
-  list: WordList,
-) {
-  claim never panics except [
-    Outboxes.post,
-    shared_state.Table.at,
-    shared_state.Table.put,
-    shared_state.Table.remove,
-  ]
-
-  // Once a connection has been told goodbye, nothing that it has sent changes anything.
-  claim if (old club).outboxes.is_dismissed(client) { identical(club, old club) }
-
-  // A player is sent away only at their own request.
-  claim before Club.dismiss(_, _, leaver, _) { leaver == client and request is :quit }
-
-  // Without a key, nothing that a client types can take a seat from somebody else.
-  claim request is :rejoin(_) or club.spares_others(old club, client)
-
-  // Nor can it change another table, or move anybody else.
-  claim club.spares_tables(old club, client, if request is :rejoin(guess) { guess } else { none })
-  claim club.moves_only(old club, client)
-
-  // Nobody at another table hears of it.
-  claim if (old club).is_connected(client) { club.tells_only_table_of(old club, client) }
-
-  // The game is only ever changed in this client's name, and as it asked.
-  claim before Table.play(_, _, _, _, player, move) { player == client and request == :move(move) }
-  claim before Table.leave(_, _, _, player) { player == client and request is :leave }
-  claim before Table.rejoin(_, _, _, player, guess) {
-    player == client and request == :rejoin(guess)
-  }
-
-  claim before Table.join(_, _, _, player, name) { player == client and request == :join(name) }
-
-  // Nobody speaks for somebody else. Talking changes no seat, game or clock, and cuts nobody off.
-  claim before Table.say(_, _, _, speaker, remark) { speaker == client and request == :say(remark) }
-  claim if request is :say(_) {
-    club.plays_as(old club) and club.outboxes.endangers_nobody((old club).outboxes)
-  }
-
-  if club.outboxes.is_dismissed(client) { return }
-  match request {
-    :join(name) => club.join(edit tx, client, name)
-    :rejoin(guess) => club.rejoin(edit tx, client, guess)
-    :leave => club.leave(edit tx, client)
-    :start => club.start(edit tx, client)
-    :move(move) => club.play(edit tx, list, client, move)
-    :board => club.tell(edit tx, client, view.position(club.table_of(client).latest_game()))
-    :owls => club.tell(edit tx, client, view.readings(club.table_of(client).latest_game()))
-    :paid => club.tell(edit tx, client, view.all_payments(club.table_of(client).latest_game()))
-    :open(name, side) => club.open(edit tx, client, address, name, side)
-    :go(name) => club.go(edit tx, client, name)
-    :tables => club.tell(edit tx, client, club.listing(client))
-    :say(remark) => club.say(edit tx, client, remark)
-    :check(word) => {
-      verdict = if list.has(word) { "is" } else { "isn't" }
-      club.tell(edit tx, client, "{word.upper_ascii()} {verdict} in the word list.\n")
-    }
-    :help => club.tell(edit tx, client, command.help)
-    :quit => club.dismiss(edit tx, client, "Goodbye.\n")
-  }
 }
 
 // The listener calls this whenever a connection ends, unless handle_connection returned normally.

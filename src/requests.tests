@@ -1,5 +1,6 @@
 import clock { FakeRandom }
 import random
+import tasks
 import ./helpers { key_in }
 import ./words
 
@@ -23,6 +24,18 @@ fn connect() -> Client {
   shared_state.change(Shared, (club, tx) => club.connect(edit tx))
 }
 
+fn disconnect(client: Client) {
+  shared_state.change(Shared, (club, tx) => club.disconnect(edit tx, client))
+}
+
+fn type_line(client: Client, address: Str, line: Str) {
+  if parse_or_advise(client, line) is some(request) { answer(client, address, request, list) }
+}
+
+fn collect(client: Client) -> outboxes.Delivery {
+  shared_state.change(Shared, (club, _) => club.collect(client))
+}
+
 // Has people act at random, and returns all that's sent to them, except each one's own key.
 fn transcript(seed: Int) -> List<Text> {
   var rng = random.new(seed), people = names.map(_ => Person { client: connect() })
@@ -31,13 +44,13 @@ fn transcript(seed: Int) -> List<Text> {
     at = rng.below(people.size)
     edit person = people[at]
     match rng.below(14) {
-      0 | 1 | 2 => answer(person.client, "home", "join {names[at]}", list)
-      3 => answer(person.client, "home", "rejoin {person.key}{["", " please"][rng.below(2)]}", list)
+      0 | 1 | 2 => type_line(person.client, "home", "join {names[at]}")
+      3 => type_line(person.client, "home", "rejoin {person.key}{["", " please"][rng.below(2)]}")
       4 => {
         // They come back on a new connection, and the old one may still seem to be open.
         if rng.below(2) == 0 { disconnect(person.client) }
         person.client = connect()
-        answer(person.client, "home", "rejoin {person.key}", list)
+        type_line(person.client, "home", "rejoin {person.key}")
       }
       5 => {
         _ = tasks.sleep(3m)
@@ -45,12 +58,12 @@ fn transcript(seed: Int) -> List<Text> {
           for name in club.names() { club.enforce_deadline(edit tx, name, Clock.monotonic()) }
         })
       }
-      else => answer(person.client, "home", lines[rng.below(lines.size)], list)
+      else => type_line(person.client, "home", lines[rng.below(lines.size)])
     }
 
     for reader in 0..people.size {
       edit other = people[reader]
-      delivery = shared_state.change(Shared, (club, _) => club.collect(other.client))
+      delivery = collect(other.client)
       if reader == at and key_in(delivery.text) is some(key) {
         (before, after) = delivery.text.cut_text(key)
         sent.push(before + (after else ""))
@@ -82,10 +95,6 @@ test "nothing that anyone is sent depends on a key, but for the line that hands 
   for at, text in one { expect text == other[at] }
 }
 
-fn collect(client: Client) -> outboxes.Delivery {
-  shared_state.change(Shared, (club, _) => club.collect(client))
-}
-
 fn without_remarks(text: Str) -> Text {
   text.lines().filter(line => not line.contains(" says: ")).map(line => "{line}\n").join("")
 }
@@ -101,12 +110,12 @@ test "a player is sent all the news, or else 64 KB of it and their table as it s
   ann = connect()
   watcher = connect()
   others = [connect(), connect()]
-  answer(ann, "home", "join ann", list)
+  type_line(ann, "home", "join ann")
   for client in [ann, watcher] { _ = collect(client) }
   for _ in 0..3 {
     var news = ""
     for _ in 0..[5, 50, 3000][rng.below(3)] {
-      if not is_seated(ann) { break }
+      if not shared_state.read(Shared, club => club.is_seated(ann)) { break }
       at = rng.below(others.size)
       line = match rng.below(1000) {
         0 if may_start => "start"
@@ -115,7 +124,7 @@ test "a player is sent all the news, or else 64 KB of it and their table as it s
         else => "leave"
       }
 
-      answer(others[at], "away", line, list)
+      type_line(others[at], "away", line)
       for other in others { _ = collect(other) }
       news.add(without_remarks(collect(watcher).text))
     }
@@ -125,7 +134,7 @@ test "a player is sent all the news, or else 64 KB of it and their table as it s
     if delivery.text.cut_text("You missed some news.\n") is (older, some(shown)) {
       expect news.starts_with(without_remarks(older))
       expect 64 << 10 <= without_remarks(older).size < news.size
-      answer(watcher, "away", "go main", list)
+      type_line(watcher, "away", "go main")
       expect shown == collect(watcher).text
     } else {
       expect without_remarks(delivery.text) == news
