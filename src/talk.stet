@@ -8,11 +8,10 @@ import server/rate
 import server/slots
 import ./club { Club, Shared }
 import ./command { Command }
+import ./link
 import ./outboxes { Client, Outboxes }
 import ./requests
 import ./words { WordList }
-
-const max_line_size = 4096
 
 // Many commands are announced to everyone, so a flood of them would overflow other people's
 // outboxes.
@@ -36,8 +35,8 @@ const share = slots.Limit { name: "connections", max_per_key: 400 }
 pub const options: listener.Options = listener.Options {
   shutdown_timeout: 4s,
   idle_timeout: forever,  // A client may only watch. TCP keepalive drops a dead one.
-  read_timeout: 10m,
-  write_timeout: 1m,  // This is for a client with no seat.
+  read_timeout: link.read_timeout,
+  write_timeout: link.write_timeout,
   max_connections: 1000,
   // This counts connections that are closing too, but applies only once 750 are taken.
   max_per_address: share.max_per_key,
@@ -71,15 +70,16 @@ pub fn handle_connection(edit connection: listener.Connection, list: WordList) {
 fn turn_away(socket: net.ConnId) {
   send_goodbye(socket, :full)
   var ignored = List<u8>()
-  _ = tasks.limit_waits(100ms, () => Net.read(socket, edit ignored, max_line_size))
+  _ = tasks.limit_waits(100ms, () => Net.read(socket, edit ignored, link.max_line_size))
   Net.close(socket)
 }
 
 fn converse(edit connection: listener.Connection, address: Str, list: WordList) {
   visit = Visit { client: shared_state.change(Shared, (club, tx) => club.connect(edit tx)) }
+  var reader = link.Reader(visit.client)
   var allowance = rate_limit.Bucket.full(pace, Clock.monotonic())
-  while deliver(edit connection, visit.client) {
-    line = next_line(edit connection, visit.client) else continue
+  while link.deliver(edit connection, visit.client) {
+    line = reader.next_line(edit connection) else continue
     while allowance.try_take(pace, Clock.monotonic()) is :wait(delay) {
       if not pause(edit connection, visit.client, delay) { return }
     }
@@ -105,7 +105,7 @@ fn wait_for_address(
   }
 
   while not rate.spend(limit, address, 1) {
-    if request is :say(_) and is_seated(client) {
+    if request is :say(_) and link.is_seated(client) {
       return pause(edit connection, client, seated_remark_delay)
     }
 
@@ -116,70 +116,10 @@ fn wait_for_address(
   true
 }
 
-// Returns none if there may be news to send first. Once the client has typed anything, a full
-// listener can't drop it.
-fn next_line(edit connection: listener.Connection, client: Client) -> List<u8>? {
-  // With no time allowed, the read comes back as soon as the first line has been begun.
-  has_typed = connection.evict_when_full is :never
-  connection.read_timeout = if has_typed { options.read_timeout } else { 0s }
-  line = connection.read_line_or(
-    max_line_size,
-    outboxes.wake_key(client),
-    () => shared_state.read(Shared, club => club.outboxes.has_output(client)),
-  ) catch :idle {
-    if has_typed { fail listener.EndReason.idle }
-    none
-  }
-
-  if line is not none or connection.buffered_size() > 0 { connection.evict_when_full = :never }
-  line
-}
-
-// Sends what's in the client's outbox. Returns false if the connection has to end.
-fn deliver(edit connection: listener.Connection, client: Client) -> Bool {
-  delivery = shared_state.change(Shared, (club, _) => club.collect(client))
-  if is_seated(client) and not delivery.is_last {
-    send_to_player(edit connection, client, delivery.text)
-  } else {
-    connection.send(delivery.text)
-  }
-
-  connection.mark_idle()
-  not delivery.is_last
-}
-
-fn is_seated(client: Client) -> Bool { shared_state.read(Shared, club => club.is_seated(client)) }
-
-// A player may take any time to read, but only for as long as they have their seat.
-fn send_to_player(edit connection: listener.Connection, client: Client, text: Str) {
-  socket = connection.socket
-  connection.write_timeout = forever
-  tasks.cancel_when(
-    () => {
-      connection.send(text)
-      connection.flush()
-    },
-    () => wait_for_stall_without_seat(socket, client),
-  )
-  connection.write_timeout = options.write_timeout
-}
-
-fn wait_for_stall_without_seat(socket: net.ConnId, client: Client) {
-  while is_seated(client) {
-    if tasks.sleep(1s) is not :woke { return }
-  }
-
-  loop {
-    unsent = Net.unacked_bytes(socket)
-    if tasks.sleep(options.write_timeout) is not :woke { return }
-    if Net.unacked_bytes(socket) == unsent { return }
-  }
-}
-
 // Sends the news first, so that a client doesn't fall behind because it's made to wait. Returns
 // false if the connection has to end.
 fn pause(edit connection: listener.Connection, client: Client, delay: Duration) -> Bool {
-  if not deliver(edit connection, client) { return false }
+  if not link.deliver(edit connection, client) { return false }
   connection.flush()
   tasks.sleep(delay) is :woke
 }
