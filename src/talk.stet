@@ -1,33 +1,15 @@
 // Handles one connection: it carries out each line, and sends whatever is in the client's outbox.
 import net
-import rate_limit
 import shared_state
 import tasks
 import server/listener
-import server/rate
 import server/slots
 import ./club { Club, Shared }
-import ./command { Command }
-import ./link
+import ./link { Reader }
 import ./outboxes { Client, Outboxes }
+import ./pacing { Pacer }
 import ./requests
 import ./words { WordList }
-
-// Many commands are announced to everyone, so a flood of them would overflow other people's
-// outboxes.
-const pace = rate_limit.BucketLimit { n: 20, per: 1s, burst: 200 }
-
-// A new connection gets a new burst, so seats are paced by address too. Taking one and giving it up
-// are both announced, which is why this is half of `pace`.
-const seat_pace = rate.Rate { name: "seats", n: 10, per: 1s, burst: 100 }
-
-// Anybody can talk, and each remark goes to a whole table, so remarks are paced by address as well.
-// They have their own count, so that they never hold up a rejoin.
-const remark_pace = rate.Rate { name: "remarks", n: 10, per: 1s, burst: 100 }
-
-// A player's next move waits behind their remark, so a flood from their own address mustn't hold
-// that up for long. A table has too few seats to make a flood at this pace.
-const seated_remark_delay = 500ms
 
 // A club may share one address, and two that are at their limit still leave room for others.
 const share = slots.Limit { name: "connections", max_per_key: 400 }
@@ -76,52 +58,14 @@ fn turn_away(socket: net.ConnId) {
 
 fn converse(edit connection: listener.Connection, address: Str, list: WordList) {
   visit = Visit { client: shared_state.change(Shared, (club, tx) => club.connect(edit tx)) }
-  var reader = link.Reader(visit.client)
-  var allowance = rate_limit.Bucket.full(pace, Clock.monotonic())
+  var reader = Reader(visit.client), pacer = Pacer(visit.client, address)
   while link.deliver(edit connection, visit.client) {
     line = reader.next_line(edit connection) else continue
-    while allowance.try_take(pace, Clock.monotonic()) is :wait(delay) {
-      if not pause(edit connection, visit.client, delay) { return }
-    }
-
+    if not pacer.wait_for_line(edit connection) { return }
     request = requests.parse_or_advise(visit.client, line) else continue
-    if not wait_for_address(edit connection, visit.client, address, request) { return }
+    if not pacer.wait_for_request(edit connection, request) { return }
     requests.answer(visit.client, address, request, list)
   }
-}
-
-// Waits until the client's address may make this request. Returns false if the connection has to
-// end.
-fn wait_for_address(
-  edit connection: listener.Connection,
-  client: Client,
-  address: Str,
-  request: Command,
-) -> Bool {
-  limit = match request {
-    :join(_) | :rejoin(_) => seat_pace
-    :say(_) => remark_pace
-    else => return true
-  }
-
-  while not rate.spend(limit, address, 1) {
-    if request is :say(_) and link.is_seated(client) {
-      return pause(edit connection, client, seated_remark_delay)
-    }
-
-    delay = Duration.from_ms(rate.remaining(limit, address).wait_ms)
-    if not pause(edit connection, client, delay) { return false }
-  }
-
-  true
-}
-
-// Sends the news first, so that a client doesn't fall behind because it's made to wait. Returns
-// false if the connection has to end.
-fn pause(edit connection: listener.Connection, client: Client, delay: Duration) -> Bool {
-  if not link.deliver(edit connection, client) { return false }
-  connection.flush()
-  tasks.sleep(delay) is :woke
 }
 
 // The listener calls this whenever a connection ends, unless handle_connection returned normally.
