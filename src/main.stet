@@ -6,10 +6,11 @@ import shared_state
 import tasks
 import server/config
 import server/listener
+import ./admission
 import ./club { Shared }
 import ./grid { Side }
 import ./seat_key
-import ./talk
+import ./session
 import ./words { WordList }
 
 // Only a rejoin can try a key, and a wrong one ends the connection.
@@ -60,10 +61,10 @@ fn main() {
     has_listened = listener.serve(
       options.listen.host,
       options.listen.port,
-      talk.options,
+      admission.options,
       port => Console.line("listening on {options.listen.line_with_port(port)}"),
-      connection => talk.handle_connection(edit connection, list),
-      talk.send_goodbye,
+      connection => session.handle_connection(edit connection, list),
+      admission.send_goodbye,
       background: keep_time,
     )
     if not has_listened { tasks.quit(1) }
