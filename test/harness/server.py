@@ -3,6 +3,7 @@
 import contextlib
 import os
 import resource
+import select
 import socket
 import subprocess
 import sys
@@ -74,3 +75,10 @@ class Client:
     def ask(self, text, marker):
         self.send(text)
         return self.read_until(marker)
+
+    # Returns what has arrived, without waiting. It takes at most `limit` bytes from the socket.
+    def read_some(self, limit=1 << 20):
+        text, self.unread = self.unread, b""
+        if select.select([self.socket], [], [], 0)[0]:
+            text += self.socket.recv(limit)
+        return text.decode()
