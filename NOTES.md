@@ -31,8 +31,6 @@ Those about a game hold at each table.
 These are the ones that neither SPEC.md nor README.md gives.
 
 ### Words and moves
-- There's no bag of tiles. A player may place any letter, or an owl, on any empty square.
-- An owl can be turned to any of the three other directions in one move.
 - A word that's read backward is the same word only if it's spelled the same. STOP and POTS on the
   same four squares each pay once. NOON pays once, whichever end it's read from.
 - An entry in the word list with anything but the letters A to Z is skipped, and the log says how
@@ -44,13 +42,7 @@ These are the ones that neither SPEC.md nor README.md gives.
 - The board of a game that has ended can be looked at until the next one starts or its table closes.
 
 ### Seats
-- A player's name is 1 to 16 letters. Joining as `nobody` or `everyone` is refused ahead of any
-  other reason.
-- Play goes in the order in which players joined. A game starts by itself when the eighth sits down,
-  and nobody can join one that's on.
-- Before a game, `quit` or a lost connection frees the seat. During one, the seat is kept and its
-  clock runs. `rejoin`, with the key that `join` sent, takes it back. A key is no use once its game
-  has ended.
+- Joining as `nobody` or `everyone` is refused ahead of any other reason.
 - `rejoin` is refused from a connection that has a seat, even at another table. If it takes you to
   another table, it first shows what `go` would.
 
